@@ -14,10 +14,41 @@ claim Paper.thick.quickest > Paper.thin.slowest and Paper.thick.life > Paper.thi
 // `turns` wet turns. A long petal has several creases on the same side.
 pub data Crease { side: Side, reach: Int, turns: Int }
 
+pub spec fn Crease.lands_on(self, heart: Square, x: Int, y: Int) -> Bool {
+  match @side {
+    :north => x == heart.x and y == heart.y - @reach
+    :east => x == heart.x + @reach and y == heart.y
+    :south => x == heart.x and y == heart.y + @reach
+    :west => x == heart.x - @reach and y == heart.y
+  }
+}
+
 pub fn Crease.square(self, heart: Square) -> Square { heart.toward(@side, @reach) }
+
+fn suits(paper: Paper, creases: [Crease]) -> Bool {
+  creases.all(crease => paper.quickest <= crease.turns <= paper.slowest)
+}
+
+// Returns whether each petal starts beside the heart, and goes on from there with no gaps.
+fn unrolls_outward(creases: [Crease]) -> Bool {
+  every i, crease in creases {
+    crease.reach == 1
+      or (i > 0
+        and crease.reach > 1
+        and creases[i - 1].side == crease.side
+        and creases[i - 1].reach == crease.reach - 1)
+  }
+}
+
+fn has_no_repeats(creases: [Crease]) -> Bool {
+  every i in 0..creases.size, j in 0..i {
+    creases[i].side != creases[j].side or creases[i].reach != creases[j].reach
+  }
+}
 
 // A flower as it was folded. Its creases are listed from the top of the bud down.
 pub data Bud { name: Char, paper: Paper, creases: List<Crease> }
+  where suits(paper, creases) and unrolls_outward(creases) and has_no_repeats(creases)
 
 // A flower in the water.
 pub type Flower {
@@ -40,6 +71,15 @@ pub fn Flower.name(self) -> Char { @bud.name }
 
 // Returns the only crease that water can reach, or none if the flower is fully open.
 pub fn Flower.top_crease(self) -> Crease? {
+  // It opens onto a new square, which is next to one that the flower is already on.
+  claim if result is some(top) {
+    every x: Int, y: Int {
+      if top.lands_on(@heart, x, y) {
+        not @lies_on(x, y) and @lies_on(x - top.side.dx, y - top.side.dy)
+      }
+    }
+  }
+
   if @opened < @bud.creases.size { @bud.creases[@opened] } else { none }
 }
 
@@ -51,24 +91,58 @@ pub fn Flower.turns_needed(self, index: Int) -> Int {
 }
 
 // Returns whether the top crease is soaked through, so that it opens as soon as it has room.
-pub fn Flower.is_ready(self) -> Bool { @top_crease() is some(top) and @soaked >= top.turns }
+pub fn Flower.is_ready(self) -> Bool {
+  @opened < @bud.creases.size and @soaked >= @bud.creases[@opened].turns
+}
+
+// Says whether the flower's heart or one of its open petals is on this square.
+pub spec fn Flower.lies_on(self, x: Int, y: Int) -> Bool {
+  (x == @heart.x and y == @heart.y)
+    or any i in 0..@opened { @bud.creases[i].lands_on(@heart, x, y) }
+}
 
 pub fn Flower.covers(self, square: Square) -> Bool {
+  claim result == @lies_on(square.x, square.y)
+
   square == @heart or @bud.creases[..@opened].any(crease => crease.square(@heart) == square)
+}
+
+// Returns whether `test` holds for every square that the flower covers.
+pub fn Flower.all_squares(self, test: fn(Square) -> Bool) -> Bool {
+  test(@heart) and @bud.creases[..@opened].all(crease => test(crease.square(@heart)))
 }
 
 // Gives the flower one wet turn.
 pub fn Flower.soak(edit self) {
   @turns_left -= 1
-  if @top_crease() is not none and not @is_ready() { @soaked += 1 }
+  if @opened < @bud.creases.size and not @is_ready() { @soaked += 1 }
 }
 
 pub fn Flower.open_top_crease(edit self) {
   // No crease opens before it has had all of its wet turns.
   proved require @is_ready()
+  claim every x: Int, y: Int {
+    @lies_on(x, y) == ((old self).lies_on(x, y) or @bud.creases[old @opened].lands_on(@heart, x, y))
+  }
 
   @opened += 1
   @soaked = 0
 }
 
-pub fn Flower.drift(edit self, side: Side) { @heart = @heart.next(side) }
+pub fn Flower.drift(edit self, side: Side) {
+  claim every x: Int, y: Int {
+    @lies_on(x, y) == (old self).lies_on(x - side.dx, y - side.dy)
+  }
+
+  @heart = @heart.next(side)
+}
+
+// Says whether this could be `before` a turn later, wherever it has been pushed to. Either its top
+// crease needed at most one more turn and has opened, or that crease is one turn wetter.
+pub spec fn Flower.is_a_turn_after(self, before: Flower) -> Bool {
+  if @bud != before.bud or @turns_left != before.turns_left - 1 { return false }
+  if before.opened >= @bud.creases.size { return @opened == before.opened }
+  needed = @bud.creases[before.opened].turns - before.soaked
+  (@opened == before.opened + 1 and needed <= 1 and @soaked == 0)
+    or (@opened == before.opened and @soaked == before.soaked + if needed > 0 { 1 } else { 0 })
+}

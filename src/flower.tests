@@ -49,3 +49,11 @@ test "open petals drift with the heart" {
   flower.drift(:east)
   expect flower.columns() == [5, 6]
 }
+
+// Such a petal could push a flower onto the very square that it opens on.
+test "a petal can't have a gap in it" {
+  base = Crease { side: :east, reach: 1, turns: 1 }
+  tip = Crease { side: :east, reach: 2, turns: 1 }
+  expect unrolls_outward([base, tip])
+  expect not unrolls_outward([tip]) and not unrolls_outward([tip, base])
+}

@@ -1,0 +1,189 @@
+// The flowers that are afloat, and what a turn does to them: soaking, opening, shoving and sinking.
+import ./flower { Bud, Flower }
+import ./grid { Side, Square }
+import ./terrain { Terrain }
+
+// What happened to a flower, which is given by its name.
+pub type Event =
+  | opened(Char, Side)
+  | shoved(by: Char, moved: Char, Side)
+  | waited(Char, Side)
+  | sank(Char, heart: Square)
+
+// The flowers are in the order of their launches, which is the order in which they open.
+pub type Water { pub readonly terrain: Frozen<Terrain>, pub readonly flowers: List<Flower> }
+  // Paper never leaves the water.
+  claim every flower in @flowers {
+    every x: Int, y: Int {
+      if flower.lies_on(x, y) { @terrain.has_water(x, y) }
+    }
+  }
+  // Paper never lies on other paper.
+  claim every i in 0..@flowers.size, j in 0..@flowers.size, x: Int, y: Int {
+    if @flowers[i].lies_on(x, y) and @flowers[j].lies_on(x, y) { i == j }
+  }
+
+pub fn Water.new(take terrain: Frozen<Terrain>) -> Water { Water { terrain, flowers: [] } }
+
+pub fn Water.flower_at(self, square: Square) -> Int? {
+  @flowers.find_where(flower => flower.covers(square))
+}
+
+pub fn Water.is_clear(self, square: Square) -> Bool {
+  @terrain.at(square) is :water and @flower_at(square) is none
+}
+
+pub fn Water.launch(edit self, take bud: Frozen<Bud>, heart: Square) {
+  proved require @is_clear(heart)
+
+  @flowers.push(Flower.new(bud, heart))
+}
+
+// Says whether a flower could move one square, and be on water that no other flower is on.
+spec fn Water.can_move(self, index: Int, side: Side) -> Bool {
+  every x: Int, y: Int {
+    if @flowers[index].lies_on(x - side.dx, y - side.dy) {
+      @terrain.has_water(x, y)
+        and every other in 0..@flowers.size { other == index or not @flowers[other].lies_on(x, y) }
+    }
+  }
+}
+
+fn Water.has_room(self, index: Int, side: Side) -> Bool {
+  require 0 <= index < @flowers.size
+  claim result == @can_move(index, side)
+
+  @flowers[index].all_squares(square => {
+    ahead = square.next(side)
+    @is_clear(ahead) or @flowers[index].covers(ahead)
+  })
+}
+
+// Says whether a flower's top crease is soaked through and would land on water, and whether any
+// flower in its way has room to move.
+spec fn Water.can_open(self, index: Int) -> Bool {
+  flower = @flowers[index]
+  if flower.opened >= flower.bud.creases.size { return false }
+  top = flower.bud.creases[flower.opened]
+  flower.soaked >= top.turns and every x: Int, y: Int {
+    if top.lands_on(flower.heart, x, y) {
+      @terrain.has_water(x, y) and every other in 0..@flowers.size {
+        if @flowers[other].lies_on(x, y) { @can_move(other, top.side) }
+      }
+    }
+  }
+}
+
+// Says whether the flower at `other` is on the square that this flower's top crease opens onto.
+spec fn Water.is_in_the_way(self, index: Int, other: Int) -> Bool {
+  flower = @flowers[index]
+  flower.opened < flower.bud.creases.size and any x: Int, y: Int {
+    flower.bud.creases[flower.opened].lands_on(flower.heart, x, y) and @flowers[other].lies_on(x, y)
+  }
+}
+
+// Says whether the rider is on any flower that it was on before, and has stayed put if it was
+// ashore.
+spec fn Water.carries(self, rider: Square, before: Water, start: Square) -> Bool {
+  @flowers.size == before.flowers.size
+    and (before.terrain.has_water(start.x, start.y) or rider == start)
+    and every i, flower in before.flowers {
+      if flower.lies_on(start.x, start.y) { @flowers[i].lies_on(rider.x, rider.y) }
+    }
+}
+
+// Opens a flower's top crease if it's ready and has room. `rider` moves with any flower under it.
+fn Water.unfold(edit self, index: Int, edit rider: Square) -> Event? {
+  require 0 <= index < @flowers.size
+  claim @flowers.size == old @flowers.size and @terrain == old @terrain
+
+  // The crease opens exactly when it can, and otherwise nothing changes.
+  claim if (old self).can_open(index) {
+    @flowers[index].opened == (old @flowers)[index].opened + 1 and @flowers[index].soaked == 0
+  } else {
+    self == old self and rider == old rider
+  }
+
+  // Only a flower that's in the way is pushed, and it goes one square the way that the petal opens.
+  claim every i, before in old @flowers {
+    if (old self).can_open(index) and (old self).is_in_the_way(index, i) {
+      pusher = (old @flowers)[index]
+      side = pusher.bud.creases[pusher.opened].side
+      @flowers[i].heart.x == before.heart.x + side.dx
+        and @flowers[i].heart.y == before.heart.y + side.dy
+    } else {
+      @flowers[i].heart == before.heart
+    }
+  }
+
+  claim every i, before in old @flowers {
+    @flowers[i].bud == before.bud
+      and @flowers[i].turns_left == before.turns_left
+      and (i == index
+        or (@flowers[i].opened == before.opened and @flowers[i].soaked == before.soaked))
+  }
+
+  claim @carries(rider, old self, old rider)
+
+  if not @flowers[index].is_ready() { return none }
+  name = @flowers[index].name()
+  crease = try @flowers[index].top_crease()
+  target = crease.square(@flowers[index].heart)
+  if @is_clear(target) {
+    @flowers[index].open_top_crease()
+    return :opened(name, crease.side)
+  }
+
+  neighbor = @flower_at(target) else return :waited(name, crease.side)
+  if not @has_room(neighbor, crease.side) { return :waited(name, crease.side) }
+  if @flowers[neighbor].covers(rider) { rider = rider.next(crease.side) }
+  @flowers[neighbor].drift(crease.side)
+  @flowers[index].open_top_crease()
+  :shoved(name, @flowers[neighbor].name(), crease.side)
+}
+
+fn Water.soak_and_unfold(edit self, edit rider: Square) -> List<Event> {
+  claim @terrain == old @terrain and @carries(rider, old self, old rider)
+  claim every i, before in old @flowers { @flowers[i].is_a_turn_after(before) }
+
+  var events = List<Event>()
+  for edit flower in @flowers { flower.soak() }
+  for index in 0..@flowers.size {
+    if @unfold(index, edit rider) is some(event) { events.push(event) }
+  }
+
+  events
+}
+
+// Every flower soaks, then each opens a crease if it can, and last the waterlogged ones sink.
+pub fn Water.pass_turn(edit self, edit rider: Square) -> List<Event> {
+  claim @terrain == old @terrain
+
+  // The flowers that are left are just those with more than a turn to go, each one turn further on.
+  claim every flower in @flowers {
+    flower.turns_left > 0 and any before in old @flowers { flower.is_a_turn_after(before) }
+  }
+
+  claim every before in old @flowers {
+    if before.turns_left > 1 {
+      any flower in @flowers { flower.is_a_turn_after(before) }
+    }
+  }
+
+  // The rider is never shoved off a flower or off the shore.
+  claim every before in old @flowers {
+    if before.turns_left > 1 and before.lies_on((old rider).x, (old rider).y) {
+      any flower in @flowers { flower.lies_on(rider.x, rider.y) }
+    }
+  }
+
+  claim @terrain.has_water((old rider).x, (old rider).y) or rider == old rider
+
+  var events = @soak_and_unfold(edit rider)
+  for flower in @flowers {
+    if flower.turns_left <= 0 { events.push(:sank(flower.name(), flower.heart)) }
+  }
+
+  @flowers.retain(flower => flower.turns_left > 0)
+  events
+}
