@@ -1,0 +1,28 @@
+import ./solver
+
+test "every basin can be crossed in its par, and no faster" {
+  basin = all[each(0..all.size)]
+  var pond = basin.start()
+  route = solver.shortest_route(pond) else panic("{basin.title} can't be crossed")
+  expect route.size == basin.par
+  for move in route { _ = pond.play(move) }
+  expect pond.outcome() == :crossed and pond.dry.is_empty()
+}
+
+test "every basin is the same size, and has a flower on each saucer" {
+  pond = all[each(0..all.size)].start()
+  rows = pond.water.terrain.rows
+  expect rows.size == height and rows.all(row => row.size == width)
+  expect rows.sum(row => row.count(ground => ground is :saucer)) == pond.dry.size
+  expect Set.of(pond.dry.map(flower => flower.saucer)).size == pond.dry.size
+}
+
+test "after the first three basins, the shortest way across takes a shove" {
+  index = each(0..all.size)
+  var pond = all[index].start(), shoves = 0
+  for move in solver.shortest_route(pond) else panic("it can't be crossed") {
+    shoves += pond.play(move).count(event => event is :shoved(_, _, _))
+  }
+
+  expect (shoves > 0) == (index >= 3)
+}
