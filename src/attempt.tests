@@ -1,0 +1,24 @@
+import ./moves
+import ./plan
+
+const bridge = "@A...>\n\nA thin W2 E2"
+
+test "undo goes back through every turn, even from a dunking" {
+  letters = "E.EEE...."
+  var attempt = Attempt.new(plan.parse(bridge))
+  for move in moves.parse(letters) { attempt.play(move) }
+  expect attempt.pond.outcome() == :dunked
+  for count in reverse 0..letters.size {
+    attempt.undo()
+    expect attempt.pond == moves.after(bridge, letters[..count]) and attempt.turns.size == count
+  }
+
+  attempt.undo()
+  expect attempt == Attempt.new(plan.parse(bridge))
+}
+
+test "a move that's refused isn't a turn" {
+  var attempt = Attempt.new(plan.parse(bridge))
+  expect attempt.play(:walk(:north)) fails :no_footing
+  expect attempt.turns.is_empty()
+}
