@@ -1,0 +1,68 @@
+// The line under the basin, which says what just happened or what's about to.
+import ./app { App }
+import ./pond { Pond, Refusal }
+import ./water { Event }
+
+pub type Mood = calm | warning | success
+pub data News { text: Text, mood: Mood = :calm }
+
+pub fn latest(app: App) -> News {
+  pond = app.attempt.pond
+  match pond.outcome() {
+    :crossed => return News { text: praise(app), mood: :success }
+    :dunked => return News {
+      text: "Splash! Press u to take that back, or r to start again.",
+      mood: :warning,
+    }
+    :crossing => {}
+  }
+
+  danger = danger_underfoot(pond)
+  var sentences = List<Text>()
+  if danger is some(warning) { sentences.push(warning) }
+  if app.refusal is some(refusal) {
+    sentences.push(explain(refusal))
+  } else {
+    // A busy turn may not fit on the line, so shoves come first.
+    events = app.attempt.events().sorted_by(event => event is not :shoved(_, _, _))
+    sentences += events.map(event => describe(event))
+  }
+
+  News { text: sentences.join(" "), mood: if danger is none { :calm } else { :warning } }
+}
+
+fn praise(app: App) -> Text {
+  turns = app.attempt.turns.size
+  par = app.basin().par
+  if turns == par {
+    "Across in {turns} turns, which can't be beaten!"
+  } else {
+    "Across in {turns} turns! It can be done in {par}."
+  }
+}
+
+fn danger_underfoot(pond: Pond) -> Text? {
+  flower = pond.water.flowers[try pond.water.flower_at(pond.beetle)]
+  match flower.turns_left {
+    1 => "Step off {flower.name()} now!"
+    2 | 3 => "{flower.name()} sinks in {flower.turns_left} turns."
+    else => none
+  }
+}
+
+fn explain(refusal: Refusal) -> Text {
+  match refusal {
+    :no_footing => "There's nothing to stand on there."
+    :no_room_to_land(name) => "{name} needs two squares of clear water beyond its saucer."
+    :is_over => "The crossing is over."
+  }
+}
+
+fn describe(event: Event) -> Text {
+  match event {
+    :opened(name, side) => "{name} opens {side.name}."
+    :shoved(name, moved, side) => "{name} shoves {moved} {side.name}."
+    :waited(name, side) => "{name} waits for room to the {side.name}."
+    :sank(name, _) => "{name} sinks."
+  }
+}
