@@ -1,6 +1,6 @@
 // The cards beside the basin, which give each flower's paper, its life and its folds in order.
 import extra/term_ui as ui
-import extra/tui { Run, Style }
+import extra/tui { Run }
 import ./flower { Bud, Crease, Flower }
 import ./palette
 import ./pond { Pond }
@@ -44,15 +44,13 @@ fn wet_folds(flower: Flower) -> List<Run> {
       folds.push(spent_fold(crease))
     } else {
       var fold = plain_fold(crease, flower.turns_needed(index))
-      if index == flower.opened { fold.style = soaking_style(flower.bud.value) }
+      if index == flower.opened {
+        fold.style = palette.soaking(palette.paper(flower.bud.value))
+      }
+
       folds.push(fold)
     }
   }
 
   folds
-}
-
-// Picks out the crease that's counting down.
-pub fn soaking_style(bud: Bud) -> Style {
-  palette.ink.on(palette.cream.mixed_with(palette.paper(bud), 50), bold: true)
 }

@@ -54,3 +54,6 @@ pub fn Tint.on(self, background: Tint, bold: Bool = false) -> Style {
     bold,
   }
 }
+
+// Picks out the crease that's counting down.
+pub fn soaking(tint: Tint) -> Style { ink.on(cream.mixed_with(tint, 50), bold: true) }

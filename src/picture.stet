@@ -2,6 +2,7 @@
 import extra/tui { Frame, Style }
 import ./attempt { Attempt }
 import ./flower { Bud, Crease, Flower, Paper }
+import ./forecast { Forecast }
 import ./grid { Side, Square }
 import ./palette { Tint }
 import ./pond { Pond }
@@ -67,6 +68,11 @@ pub fn draw(attempt: Attempt) -> Frame {
     }
   }
 
+  forecasts = forecast.all(pond)
+  for expected in forecasts {
+    if pond.water.is_clear(expected.square) { draw_shadow(edit frame, expected) }
+  }
+
   for event in attempt.events() {
     if event is :sank(_, heart) {
       stamp(edit frame, heart, [" ∘ ° ", "( ○ )", " ° ∘ "], palette.foam.on(palette.water))
@@ -76,6 +82,7 @@ pub fn draw(attempt: Attempt) -> Frame {
   for flower in pond.dry { draw_dry_flower(edit frame, flower.saucer, flower.bud.value) }
   for flower in pond.water.flowers { draw_flower(edit frame, flower) }
   draw_beetle(edit frame, pond)
+  for expected in forecasts { draw_label(edit frame, expected) }
   frame
 }
 
@@ -180,4 +187,38 @@ fn draw_beetle(edit frame: Frame, pond: Pond) {
   }
 
   stamp(edit frame, pond.beetle, ["", " •┃• ", ""], palette.ink.on(palette.shell))
+}
+
+fn shadow_tint(expected: Forecast) -> Tint { palette.water.mixed_with(expected.tint, 16) }
+
+// A shadow is only a background, so that it can't be taken for footing on a screen with no colors.
+fn draw_shadow(edit frame: Frame, expected: Forecast) {
+  left = expected.square.x * tile_columns
+  top = expected.square.y * tile_rows
+  style = expected.tint.on(shadow_tint(expected))
+  for row in top..top + tile_rows { frame.put(left, row, " ".repeat(tile_columns), style) }
+}
+
+// A crease's label is on the edge that its petal comes from, so petals that meet don't hide each
+// other's labels, or the middle of the beetle.
+fn draw_label(edit frame: Frame, expected: Forecast) {
+  quiet = expected.tint.on(shadow_tint(expected))
+  match expected.part {
+    :heart(name) => stamp(edit frame, expected.square, ["", " ({name})", ""], quiet)
+    :crease(side, turns, is_soaking) => {
+      sprite: Sprite = match side {
+        :north => ["", "", "  {side.arrow}{turns}"]
+        :east => ["", "{side.arrow}{turns}", ""]
+        :south => ["  {side.arrow}{turns}", "", ""]
+        :west => ["", "   {side.arrow}{turns}", ""]
+      }
+
+      stamp(
+        edit frame,
+        expected.square,
+        sprite,
+        if is_soaking { palette.soaking(expected.tint) } else { quiet },
+      )
+    }
+  }
 }

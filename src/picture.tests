@@ -10,8 +10,8 @@ fn middle_row(basin: Str, letters: Str) -> Text {
   draw(attempt).text().lines()[1].replace("~", " ")
 }
 
-test "a flower is drawn dry, then afloat, and then open" {
-  expect middle_row(bridge, "") == "█•┃•█▐◂A▸▌               ▟█★█▛"
+test "a flower is drawn dry, and then open" {
+  expect middle_row("@#A...>\n\nA thin W2 E2", "") == "█•┃•██████▐◂A▸▌               ▟█★█▛"
   expect middle_row(bridge, "E...") == "█████(•┃•)█────█·A·█────█▟█★█▛"
 }
 
@@ -21,4 +21,14 @@ test "thick paper has a double rib" {
 
 test "a flower leaves a ring where it sank" {
   expect middle_row(bridge, "E.EEE....") == "█████(█◦█)     ( ○ )(•┃•)▟█★█▛"
+}
+
+test "a flower that's about to be tipped shows where it will lie, and its creases count down" {
+  expect middle_row(bridge, "") == "█•┃•█▐◂A▸▌   ←2 (A) →2   ▟█★█▛"
+  expect middle_row(bridge, "E") == "█████(•┃•)   ←1█◂A▸█→2   ▟█★█▛"
+  expect middle_row(bridge, "E..") == "█████(•┃•)█────██A▸█→1   ▟█★█▛"
+}
+
+test "a flower with no room to land has no forecast" {
+  expect middle_row("@A.#\n\nA thin W2", "") == "█•┃•█▐◂A█▌     █████"
 }
