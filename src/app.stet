@@ -3,11 +3,16 @@ import ./attempt { Attempt }
 import ./basins { Basin }
 import ./pond { Move, Refusal }
 
+pub type Dialog = basins(selected: Size)
+
 pub type App {
   pub readonly basin_index: Size,
   pub readonly attempt: Attempt,
+  // The fewest turns in which the player has crossed each basin, by its index.
+  pub readonly best: Map<Size, Size> = Map(),
   // Why the last move was refused, if it was.
   pub readonly refusal: Refusal? = none,
+  pub dialog: Dialog? = none,
 }
 
 pub fn App.new() -> App {
@@ -19,6 +24,10 @@ pub fn App.basin(self) -> Basin { basins.all[@basin_index] }
 pub fn App.play(edit self, move: Move) {
   @refusal = none
   @attempt.play(move) catch refusal { @refusal = refusal }
+  if @attempt.pond.outcome() is :crossed {
+    turns = @attempt.turns.size
+    @best[@basin_index] = min(turns, @best.get(@basin_index) else turns)
+  }
 }
 
 pub fn App.undo(edit self) {
@@ -26,7 +35,23 @@ pub fn App.undo(edit self) {
   @refusal = none
 }
 
-pub fn App.restart(edit self) {
+pub fn App.start_basin(edit self, index: Size) {
+  require index < basins.all.size
+
+  @basin_index = index
   @attempt = Attempt.new(@basin().start())
   @refusal = none
+  @dialog = none
+}
+
+pub fn App.restart(edit self) { @start_basin(@basin_index) }
+
+pub fn App.list_basins(edit self) { @dialog = :basins(@basin_index) }
+
+pub fn App.is_on_last_basin(self) -> Bool { @basin_index + 1 == basins.all.size }
+
+// Goes on from a basin that's been crossed, to the next one or else to the list of scores.
+pub fn App.go_on(edit self) {
+  if @attempt.pond.outcome() is not :crossed { return }
+  if @is_on_last_basin() { @list_basins() } else { @start_basin(@basin_index + 1) }
 }

@@ -29,6 +29,7 @@ fn card(bud: Bud, state: Str, folds: List<Run>) {
   var row: List<Run> = [Run { text: "   " }]
   for fold in folds { row += [Run { text: " " }, fold] }
   ui.styled_text(row, wraps: false)
+  ui.label("")
 }
 
 fn plain_fold(crease: Crease, turns: Int) -> Run { Run { text: "{crease.side.arrow}{turns}" } }

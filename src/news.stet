@@ -34,11 +34,9 @@ pub fn latest(app: App) -> News {
 fn praise(app: App) -> Text {
   turns = app.attempt.turns.size
   par = app.basin().par
-  if turns == par {
-    "Across in {turns} turns, which can't be beaten!"
-  } else {
-    "Across in {turns} turns! It can be done in {par}."
-  }
+  rating = if turns == par { "That can't be beaten." } else { "It can be done in {par}." }
+  next = if app.is_on_last_basin() { "your scores" } else { "the next basin" }
+  "Across in {turns} turns! {rating} Press Enter for {next}."
 }
 
 fn danger_underfoot(pond: Pond) -> Text? {

@@ -4,6 +4,7 @@ import extra/tui { Key, Run, Style }
 import ./app { App }
 import ./basins
 import ./cards
+import ./dialogs
 import ./grid { Side }
 import ./news
 import ./palette
@@ -19,6 +20,7 @@ const key_names = [
   ("Space", "wait"),
   ("u", "undo"),
   ("r", "restart"),
+  ("b", "basins"),
   ("q", "quit"),
 ]
 
@@ -44,6 +46,7 @@ pub fn show(edit app: App) {
         () => show_basin(app),
       )
       handle_keys(edit app)
+      dialogs.show(edit app)
     }
   })
 
@@ -60,6 +63,8 @@ fn handle_keys(edit app: App) {
   if ui.is_pressed(:char(' ')) { app.play(:wait) }
   if ui.is_pressed(:char('u')) or ui.is_pressed(:backspace) { app.undo() }
   if ui.is_pressed(:char('r')) { app.restart() }
+  if ui.is_pressed(:char('b')) { app.list_basins() }
+  if ui.is_pressed(:enter) { app.go_on() }
 }
 
 fn show_basin(app: App) {

@@ -58,8 +58,8 @@ test "the line under the basin says what happened" {
     ("dd  ddd", "A sinks in 3 turns."),
     ("dd  ddd  ", "Step off A now!"),
     ("dd  ddd   ", "Splash! Press u to take that back, or r to start again."),
-    ("dd  ddddddd", "Across in 11 turns, which can't be beaten!"),
-    ("  dd  ddddddd", "Across in 13 turns! It can be done in 11."),
+    ("dd  ddddddd", "Across in 11 turns! That can't be beaten. Press Enter for the next basin."),
+    ("  dd  ddddddd", "Across in 13 turns! It can be done in 11. Press Enter for the next basin."),
   )
   expect screen_after(keys).lines()[22].trim() == expected
 }
@@ -73,4 +73,29 @@ test "a window that's too small says so, and no move is made unseen" {
   game.press("")
   game.press("q")
   expect game.session.has_quit()
+}
+
+test "Enter goes on only from a basin that's been crossed" {
+  expect app_after("dd\r") == app_after("dd")
+  expect screen_after("dd  ddddddd\r").contains("2. Which Way?")
+}
+
+test "any basin can be picked from the list, and fits on the screen" {
+  index = each(0..basins.all.size)
+  screen = screen_after("b" + "\x1b[B".repeat(index) + "\r")
+  expect screen.contains("{index + 1}. {basins.all[index].title}") and not screen.contains("…")
+}
+
+test "the beetle stays put while the list is open, and Esc goes back to it" {
+  var game = Game {}
+  game.press("ddbd u")
+  game.session.send_event(:key(:escape, :plain))
+  game.press("")
+  expect game.app == app_after("dd")
+}
+
+test "the list keeps the best crossing" {
+  slow = "  dd  ddddddd"
+  expect screen_after("{slow}b").contains("best 13")
+  expect screen_after("{slow}rdd  dddddddr{slow}b").contains("best 11 ★")
 }

@@ -1,0 +1,44 @@
+// The boxes that open over the basin.
+import extra/term_ui as ui
+import ./app { App }
+import ./basins
+
+pub fn show(edit app: App) {
+  match app.dialog else return {
+    :basins(selected) => choose_basin(edit app, selected)
+  }
+}
+
+fn choose_basin(edit app: App, selected: Size) {
+  count = basins.all.size
+  title = "Basins · {app.best.size} of {count} crossed"
+  ui.dialog("basins", title, width: :fixed(46), gap: 1, () => {
+    chosen = ui.list(
+      "list",
+      count,
+      selected,
+      height: :fixed(count),
+      index => ui.label(basin_row(app, index)),
+    )
+    app.dialog = :basins(chosen)
+    if ui.is_pressed(:enter, help: "start") { app.start_basin(chosen) }
+    close_keys(edit app)
+  })
+}
+
+fn basin_row(app: App, index: Size) -> Text {
+  basin = basins.all[index]
+  score = match app.best.get(index) {
+    none => ""
+    some(turns) => "best {turns}{if turns == basin.par { " ★" } else { "" }}"
+  }
+
+  number = "{index + 1}".pad_start(3)
+  "{number}. {basin.title.pad_end(17)} par {basin.par}  {score}"
+}
+
+fn close_keys(edit app: App) {
+  if ui.is_pressed(:escape, help: "back") { app.dialog = none }
+  if ui.is_pressed(:char('q'), help: "quit") { ui.quit() }
+  ui.key_help()
+}
