@@ -1,8 +1,11 @@
 // The state of the whole game, and what the player can do to it. It knows nothing of the screen.
 import ./attempt { Attempt }
 import ./basins { Basin }
+import ./hint { Hint }
 import ./pond { Move, Refusal }
 
+// The answer to the player's last key, if that didn't change the pond.
+pub type Notice = refused(Refusal) | hint(Hint)
 pub type Dialog = basins(selected: Size)
 
 pub type App {
@@ -10,8 +13,7 @@ pub type App {
   pub readonly attempt: Attempt,
   // The fewest turns in which the player has crossed each basin, by its index.
   pub readonly best: Map<Size, Size> = Map(),
-  // Why the last move was refused, if it was.
-  pub readonly refusal: Refusal? = none,
+  pub readonly notice: Notice? = none,
   pub dialog: Dialog? = none,
 }
 
@@ -22,8 +24,8 @@ pub fn App.new() -> App {
 pub fn App.basin(self) -> Basin { basins.all[@basin_index] }
 
 pub fn App.play(edit self, move: Move) {
-  @refusal = none
-  @attempt.play(move) catch refusal { @refusal = refusal }
+  @notice = none
+  @attempt.play(move) catch refusal { @notice = :refused(refusal) }
   if @attempt.pond.outcome() is :crossed {
     turns = @attempt.turns.size
     @best[@basin_index] = min(turns, @best.get(@basin_index) else turns)
@@ -32,7 +34,11 @@ pub fn App.play(edit self, move: Move) {
 
 pub fn App.undo(edit self) {
   @attempt.undo()
-  @refusal = none
+  @notice = none
+}
+
+pub fn App.ask_for_hint(edit self) {
+  if hint.for_attempt(@attempt) is some(found) { @notice = :hint(found) }
 }
 
 pub fn App.start_basin(edit self, index: Size) {
@@ -40,7 +46,7 @@ pub fn App.start_basin(edit self, index: Size) {
 
   @basin_index = index
   @attempt = Attempt.new(@basin().start())
-  @refusal = none
+  @notice = none
   @dialog = none
 }
 

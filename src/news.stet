@@ -1,5 +1,6 @@
 // The line under the basin, which says what just happened or what's about to.
 import ./app { App }
+import ./hint { Hint }
 import ./pond { Pond, Refusal }
 import ./water { Event }
 
@@ -7,6 +8,7 @@ pub type Mood = calm | warning | success
 pub data News { text: Text, mood: Mood = :calm }
 
 pub fn latest(app: App) -> News {
+  if app.notice is some(:hint(given)) { return News { text: advise(given) } }
   pond = app.attempt.pond
   match pond.outcome() {
     :crossed => return News { text: praise(app), mood: :success }
@@ -20,7 +22,7 @@ pub fn latest(app: App) -> News {
   danger = danger_underfoot(pond)
   var sentences = List<Text>()
   if danger is some(warning) { sentences.push(warning) }
-  if app.refusal is some(refusal) {
+  if app.notice is some(:refused(refusal)) {
     sentences.push(explain(refusal))
   } else {
     // A busy turn may not fit on the line, so shoves come first.
@@ -29,6 +31,17 @@ pub fn latest(app: App) -> News {
   }
 
   News { text: sentences.join(" "), mood: if danger is none { :calm } else { :warning } }
+}
+
+fn advise(given: Hint) -> Text {
+  match given {
+    :play(move, turns) => {
+      action = if move is :walk(side) { "walk {side.name} {side.arrow}" } else { "wait" }
+      "Hint: {action}  (The leaf is {turns.with_noun("turn", "turns")} away.)"
+    }
+    :undo(turns) =>
+      "Hint: there's no way across from here. Undo {turns.with_noun("turn", "turns")}."
+  }
 }
 
 fn praise(app: App) -> Text {

@@ -20,6 +20,7 @@ const key_names = [
   ("Space", "wait"),
   ("u", "undo"),
   ("r", "restart"),
+  ("h", "hint"),
   ("b", "basins"),
   ("q", "quit"),
 ]
@@ -63,6 +64,7 @@ fn handle_keys(edit app: App) {
   if ui.is_pressed(:char(' ')) { app.play(:wait) }
   if ui.is_pressed(:char('u')) or ui.is_pressed(:backspace) { app.undo() }
   if ui.is_pressed(:char('r')) { app.restart() }
+  if ui.is_pressed(:char('h')) { app.ask_for_hint() }
   if ui.is_pressed(:char('b')) { app.list_basins() }
   if ui.is_pressed(:enter) { app.go_on() }
 }

@@ -55,6 +55,10 @@ test "the line under the basin says what happened" {
     ("", ""),
     ("dw", "There's nothing to stand on there."),
     ("dd ", "A opens west."),
+    ("h", "Hint: walk east →  (The leaf is 11 turns away.)"),
+    ("ddh", "Hint: wait  (The leaf is 9 turns away.)"),
+    ("ddh ", "A opens west."),
+    ("dd  ddd   h", "Hint: there's no way across from here. Undo 1 turn."),
     ("dd  ddd", "A sinks in 3 turns."),
     ("dd  ddd  ", "Step off A now!"),
     ("dd  ddd   ", "Splash! Press u to take that back, or r to start again."),

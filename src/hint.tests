@@ -1,0 +1,42 @@
+import ./basins
+import ./moves
+import ./plan
+
+fn hint_after(letters: Str) -> Hint? {
+  var attempt = Attempt.new(plan.parse("@A...>\n\nA thin W2 E2"))
+  for move in moves.parse(letters) { attempt.play(move) }
+  for_attempt(attempt)
+}
+
+test "a hint gives the next move of a shortest route" {
+  expect hint_after("") == :play(:walk(:east), 6)
+  expect hint_after("E") == :play(:wait, 5)
+  expect hint_after("E.EEEE") is none
+}
+
+test "when the leaf is out of reach, a hint gives the fewest turns to undo" {
+  expect hint_after("E.....") == :undo(1)
+  expect hint_after("E.......") == :undo(3)
+  expect hint_after("E.EEE....") == :undo(1)
+}
+
+test "hints lead across any basin, from wherever the player has wandered" (
+  wandering: List<Move>,
+  choice: u8,
+) {
+  set_time_limit(120s)
+  var attempt = Attempt.new(basins.all[Int(choice) % basins.all.size].start())
+  for move in wandering {
+    attempt.play(move) catch _ {}
+  }
+
+  if for_attempt(attempt) is some(:undo(turns)) {
+    for _ in 0..turns { attempt.undo() }
+  }
+
+  for move in solver.shortest_route(attempt.pond) else panic("the undo wasn't enough") {
+    attempt.play(move)
+  }
+
+  expect attempt.pond.outcome() == :crossed
+}
