@@ -6,7 +6,7 @@ import ./pond { Move, Refusal }
 
 // The answer to the player's last key, if that didn't change the pond.
 pub type Notice = refused(Refusal) | hint(Hint)
-pub type Dialog = basins(selected: Size)
+pub type Dialog = basins(selected: Size) | rules
 
 pub type App {
   pub readonly basin_index: Size,

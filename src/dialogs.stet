@@ -2,11 +2,30 @@
 import extra/term_ui as ui
 import ./app { App }
 import ./basins
+import ./flower { Paper }
 
 pub fn show(edit app: App) {
   match app.dialog else return {
     :basins(selected) => choose_basin(edit app, selected)
+    :rules => show_rules(edit app)
   }
+}
+
+const rules: List<Text> = [
+  "Walk the beetle over stones and paper to the leaf ★. Each step or wait is one turn.",
+  "Walk into a saucer to tip its flower. It lands two squares beyond, and gets its first wet turn.",
+  "A card such as ←2 →1 →1 lists a flower's creases from the top down. Only the top one soaks. "
+    + "After its number of wet turns it opens one square that way, and then the next one starts.",
+  "An opening petal shoves a floating flower one square, along with any rider. "
+    + "If there's no room, it waits. Older flowers open first.",
+  "Thin paper sinks after {Paper.thin.life} wet turns, and thick paper after {Paper.thick.life}.",
+]
+
+fn show_rules(edit app: App) {
+  ui.dialog("rules", "How to play", width: :fixed(70), gap: 1, () => {
+    for rule in rules { ui.text(rule) }
+    close_keys(edit app)
+  })
 }
 
 fn choose_basin(edit app: App, selected: Size) {

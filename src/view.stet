@@ -22,6 +22,7 @@ const key_names = [
   ("r", "restart"),
   ("h", "hint"),
   ("b", "basins"),
+  ("?", "rules"),
   ("q", "quit"),
 ]
 
@@ -66,6 +67,7 @@ fn handle_keys(edit app: App) {
   if ui.is_pressed(:char('r')) { app.restart() }
   if ui.is_pressed(:char('h')) { app.ask_for_hint() }
   if ui.is_pressed(:char('b')) { app.list_basins() }
+  if ui.is_pressed(:char('?')) { app.dialog = :rules }
   if ui.is_pressed(:enter) { app.go_on() }
 }
 

@@ -103,3 +103,11 @@ test "the list keeps the best crossing" {
   expect screen_after("{slow}b").contains("best 13")
   expect screen_after("{slow}rdd  dddddddr{slow}b").contains("best 11 ★")
 }
+
+test "? shows all of the rules, and q still quits" {
+  var game = Game {}
+  screen = game.press("?").text()
+  expect screen.contains("Walk the beetle") and screen.contains("and thick paper after 20.")
+  game.press("q")
+  expect game.session.has_quit()
+}
