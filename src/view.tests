@@ -111,3 +111,40 @@ test "? shows all of the rules, and q still quits" {
   game.press("q")
   expect game.session.has_quit()
 }
+
+test "a player who follows the hints crosses every basin in its par" {
+  set_time_limit(120s)
+  keys = [("north", "w"), ("east", "d"), ("south", "s"), ("west", "a"), ("wait", " ")]
+  var game = Game {}
+  for basin in basins.all {
+    for _ in 0..basin.par {
+      advice = game.press("h").text().lines()[22]
+      (_, key) =
+        keys.first_where(((word, _)) => advice.contains(word)) else panic("there's no hint")
+      game.press(key)
+    }
+
+    expect game.press("").text().contains("Across in {basin.par} turns! That can't be beaten.")
+    game.press("\r")
+  }
+
+  expect game.press("").text().contains("15 of 15 crossed")
+}
+
+test "whatever keys are pressed, the beetle is somewhere it could be" (
+  basin: u8,
+  choices: List<u8>,
+) {
+  set_time_limit(120s)
+  keys = "wwaassdddddd   urhb?\r\r\x1b"
+  var game = Game {}
+  game.app.start_basin(Int(basin) % basins.all.size)
+  for choice in choices {
+    at = Int(choice) % keys.size
+    game.press(keys[at..at + 1])
+    game.session.advance(1s)
+    pond = game.app.attempt.pond
+    expect pond.water.terrain.at(pond.beetle) is not :reeds | :rim
+    expect pond.dry.all(flower => flower.saucer != pond.beetle)
+  }
+}
