@@ -65,18 +65,18 @@ pub const all: List<Basin> = [
   Basin {
     title: "A Gentle Shove",
     tip: "An opening petal pushes a floating flower along. A long petal pushes twice.",
-    par: 14,
+    par: 15,
     plan: """
       %%.......%%
-      #....##B...
-      #@####A....
+      %.......##>
       #..........
-      %..........
-      %.........>
-      %%%.......%
+      #@#A.......
+      #.#B.......
+      #.........%
+      %%.......%%
 
-      A thick E3 E4 N3 N5
-      B thin W1 S1 S2 N1 E2
+      A thick E3 E4 N3 W3
+      B thin W1 N2 N1 S1
       """,
   },
   Basin {
