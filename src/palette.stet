@@ -1,11 +1,15 @@
-// The game's colors. Shapes and letters say all that they do, so it can be played without them.
+// The game's colors.
 import extra/tui { Style }
 import ./flower { Bud }
 
 pub data Tint { red: u8, green: u8, blue: u8 }
 
 pub const water = Tint { red: 16, green: 58, blue: 78 }
-pub const ripple = Tint { red: 44, green: 104, blue: 128 }
+
+// These two stay blue, and distinct from the water, on a terminal with only 256 colors.
+pub const ripple = Tint { red: 44, green: 104, blue: 140 }
+pub const shadow = Tint { red: 22, green: 82, blue: 118 }
+
 pub const foam = Tint { red: 176, green: 218, blue: 230 }
 pub const stone = Tint { red: 146, green: 146, blue: 136 }
 pub const saucer = Tint { red: 150, green: 92, blue: 62 }

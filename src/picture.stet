@@ -189,20 +189,18 @@ fn draw_beetle(edit frame: Frame, pond: Pond) {
   stamp(edit frame, pond.beetle, ["", " •┃• ", ""], palette.ink.on(palette.shell))
 }
 
-fn shadow_tint(expected: Forecast) -> Tint { palette.water.mixed_with(expected.tint, 16) }
-
 // A shadow is only a background, so that it can't be taken for footing on a screen with no colors.
 fn draw_shadow(edit frame: Frame, expected: Forecast) {
   left = expected.square.x * tile_columns
   top = expected.square.y * tile_rows
-  style = expected.tint.on(shadow_tint(expected))
+  style = expected.tint.on(palette.shadow)
   for row in top..top + tile_rows { frame.put(left, row, " ".repeat(tile_columns), style) }
 }
 
 // A crease's label is on the edge that its petal comes from, so petals that meet don't hide each
 // other's labels, or the middle of the beetle.
 fn draw_label(edit frame: Frame, expected: Forecast) {
-  quiet = expected.tint.on(shadow_tint(expected))
+  quiet = expected.tint.on(palette.shadow)
   match expected.part {
     :heart(name) => stamp(edit frame, expected.square, ["", " ({name})", ""], quiet)
     :crease(side, turns, is_soaking) => {
