@@ -141,8 +141,18 @@ pub fn Flower.drift(edit self, side: Side) {
 // crease needed at most one more turn and has opened, or that crease is one turn wetter.
 pub spec fn Flower.is_a_turn_after(self, before: Flower) -> Bool {
   if @bud != before.bud or @turns_left != before.turns_left - 1 { return false }
-  if before.opened >= @bud.creases.size { return @opened == before.opened }
+  if before.opened >= @bud.creases.size {
+    return @opened == before.opened and @soaked == before.soaked
+  }
+
   needed = @bud.creases[before.opened].turns - before.soaked
   (@opened == before.opened + 1 and needed <= 1 and @soaked == 0)
     or (@opened == before.opened and @soaked == before.soaked + if needed > 0 { 1 } else { 0 })
+}
+
+// Says whether the flower has had exactly one wet turn since it was dry.
+pub spec fn Flower.is_on_first_turn(self) -> Bool {
+  @turns_left == @bud.paper.life - 1
+    and ((@opened == 0 and @soaked <= 1)
+      or (@opened == 1 and @bud.creases[0].turns <= 1 and @soaked == 0))
 }

@@ -75,6 +75,23 @@ pub fn Pond.play(edit self, move: Move) -> List<Event> {
     @dry.has(flower) or (move is :walk(side) and flower.saucer == (old @beetle).next(side))
   }
 
+  // Each move is exactly one wet turn, for every flower afloat and any that it has just tipped.
+  claim if succeeds {
+    every flower in @water.flowers {
+      flower.turns_left > 0
+        and (flower.is_on_first_turn()
+          or any before in old @water.flowers { flower.is_a_turn_after(before) })
+    }
+  }
+
+  claim if succeeds {
+    every before in old @water.flowers {
+      if before.turns_left > 1 {
+        any flower in @water.flowers { flower.is_a_turn_after(before) }
+      }
+    }
+  }
+
   // The beetle only gets wet by ending its move on a flower that had one turn left.
   claim if succeeds and @outcome() is :dunked {
     square = if move is :walk(side) { (old @beetle).next(side) } else { old @beetle }
@@ -84,6 +101,12 @@ pub fn Pond.play(edit self, move: Move) -> List<Event> {
   }
 
   if @outcome() is not :crossing { fail Refusal.is_over }
+  spec afloat = @water.flowers
   if move is :walk(side) { @walk(side) }
+  prove every flower in @water.flowers {
+    afloat.has(flower)
+      or (flower.opened == 0 and flower.soaked == 0 and flower.turns_left == flower.bud.paper.life)
+  }
+
   @water.pass_turn(edit @beetle)
 }
