@@ -2,8 +2,8 @@
 import ./pond { Move, Pond }
 import ./water { Event }
 
-// `before` is the pond as it was when the move was made.
-pub data Turn { before: Pond, move: Move, events: List<Event> }
+// `before` is the pond as it was when the turn began.
+pub data Turn { before: Pond, events: List<Event> }
 
 pub type Attempt { pub readonly pond: Pond, pub readonly turns: List<Turn> }
 
@@ -14,7 +14,7 @@ pub fn Attempt.play(edit self, move: Move) {
 
   var next = @pond
   events = next.play(move)
-  @turns.push(Turn { before: replace(edit @pond, next), move, events })
+  @turns.push(Turn { before: replace(edit @pond, next), events })
 }
 
 // Takes back the last turn, if there is one.
