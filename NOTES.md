@@ -16,3 +16,19 @@
    longer.
 5. The beetle only gets wet when the flower under it sinks.
 6. Every basin can be crossed, and any move can be taken back.
+
+## Other rules
+- In a turn the beetle moves first. Then every flower soaks, each opens a crease if it can, oldest
+  first, and last the waterlogged ones sink. So the beetle can step off on a flower's last turn, and
+  a petal that's blocked by a sinking flower opens on the turn after.
+- The turn that tips a flower is its first wet turn.
+- Thin paper floats for 9 wet turns and thick paper for 20, whether or not its petals have opened.
+- Tipping a flower puts the beetle on the saucer. It's refused unless both squares beyond are clear
+  water, and a flower's folds keep their compass directions whichever way it's tipped.
+- The beetle can stand on a floating flower's heart before any petal has opened, and rides along
+  when its flower is shoved.
+- The beetle refuses to walk into water, reeds or the rim, which takes no turn.
+- A restart or a change of basin can't be undone.
+- Nothing is saved, so best crossings last until the program ends, and every basin is open from the
+  start.
+- In a window that's too small, only quitting works, so that no move is made unseen.
