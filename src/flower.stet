@@ -61,6 +61,7 @@ pub type Flower {
   pub readonly turns_left: Int,
 }
   claim 0 <= @opened <= @bud.creases.size
+  claim 0 <= @soaked <= if @opened < @bud.creases.size { @bud.creases[@opened].turns } else { 0 }
 
 pub fn Flower.new(take bud: Frozen<Bud>, heart: Square) -> Flower {
   turns_left = bud.paper.life
@@ -86,6 +87,12 @@ pub fn Flower.top_crease(self) -> Crease? {
 // Returns the number to display on a crease, which is how many more wet turns it needs.
 pub fn Flower.turns_needed(self, index: Int) -> Int {
   require @opened <= index < @bud.creases.size
+  claim never panics
+
+  // A crease shows all of its turns until it's on top, and shows 0 just when it's soaked through.
+  claim 0 <= result <= @bud.creases[index].turns
+  claim if index > @opened or @soaked == 0 { result == @bud.creases[index].turns }
+  claim (result == 0) == (index == @opened and @is_ready())
 
   @bud.creases[index].turns - if index == @opened { @soaked } else { 0 }
 }
@@ -148,6 +155,23 @@ pub spec fn Flower.is_a_turn_after(self, before: Flower) -> Bool {
   needed = @bud.creases[before.opened].turns - before.soaked
   (@opened == before.opened + 1 and needed <= 1 and @soaked == 0)
     or (@opened == before.opened and @soaked == before.soaked + if needed > 0 { 1 } else { 0 })
+}
+
+// Says whether the top crease shows 1 or 0, so that it's due to open in the coming turn.
+pub spec fn Flower.is_due(self) -> Bool {
+  @opened < @bud.creases.size and @turns_needed(@opened) <= 1
+}
+
+// A turn takes one off the number that the top crease shows, as far as 0, and leaves the numbers
+// under it alone. Only a crease that was due opens.
+pub proof fn numbers_count_down(before: Flower, after: Flower) {
+  require after.is_a_turn_after(before)
+
+  claim after.opened == before.opened or (after.opened == before.opened + 1 and before.is_due())
+  claim every index in after.opened..after.bud.creases.size {
+    shown = before.turns_needed(index)
+    after.turns_needed(index) == if index == before.opened { max(shown - 1, 0) } else { shown }
+  }
 }
 
 // Says whether the flower has had exactly one wet turn since it was dry.
