@@ -82,14 +82,71 @@ spec fn Water.is_in_the_way(self, index: Int, other: Int) -> Bool {
   }
 }
 
-// Says whether the rider is on any flower that it was on before, and has stayed put if it was
-// ashore.
+// Says whether the rider has kept its place on any flower that it was on before, and has stayed put
+// if it was ashore.
 spec fn Water.carries(self, rider: Square, before: Water, start: Square) -> Bool {
   @flowers.size == before.flowers.size
     and (before.terrain.has_water(start.x, start.y) or rider == start)
     and every i, flower in before.flowers {
-      if flower.lies_on(start.x, start.y) { @flowers[i].lies_on(rider.x, rider.y) }
+      if flower.lies_on(start.x, start.y) {
+        @flowers[i].lies_on(rider.x, rider.y)
+          and rider.x - @flowers[i].heart.x == start.x - flower.heart.x
+          and rider.y - @flowers[i].heart.y == start.y - flower.heart.y
+      }
     }
+}
+
+// Says whether this is `before` once the flower at `index` has had its chance to open.
+spec fn Water.follows_chance(self, before: Water, index: Int) -> Bool {
+  if not (0 <= index < before.flowers.size and @flowers.size == before.flowers.size) {
+    return false
+  }
+
+  opens = before.can_open(index)
+  pusher = before.flowers[index]
+  @terrain == before.terrain and every i, was in before.flowers {
+    flower = @flowers[i]
+    flower.bud == was.bud
+      and flower.turns_left == was.turns_left
+      and if opens and i == index {
+        flower.opened == was.opened + 1 and flower.soaked == 0
+      } else {
+        flower.opened == was.opened and flower.soaked == was.soaked
+      }
+      and if opens and before.is_in_the_way(index, i) {
+        side = pusher.bud.creases[pusher.opened].side
+        flower.heart.x == was.heart.x + side.dx and flower.heart.y == was.heart.y + side.dy
+      } else {
+        flower.heart == was.heart
+      }
+  }
+}
+
+// Says whether this is `start` once every flower has soaked, and the `count` oldest have had their
+// chances in order.
+spec fn Water.follows_chances(self, start: Water, count: Int) -> Bool {
+  if count <= 0 {
+    return @terrain == start.terrain
+      and @flowers.size == start.flowers.size
+      and every i, was in start.flowers {
+        @flowers[i].is_a_turn_after(was)
+          and @flowers[i].opened == was.opened
+          and @flowers[i].heart == was.heart
+      }
+  }
+
+  any before: Water {
+    before.follows_chances(start, count - 1) and @follows_chance(before, count - 1)
+  }
+}
+
+// Says whether this is `before` a whole turn later, with the rider carried from `start`.
+pub spec fn Water.follows_turn(self, rider: Square, before: Water, start: Square) -> Bool {
+  @terrain == before.terrain and any unsunk: Water {
+    unsunk.follows_chances(before, before.flowers.size)
+      and unsunk.carries(rider, before, start)
+      and @flowers == unsunk.flowers.filter(flower => flower.turns_left > 0)
+  }
 }
 
 // Opens a flower's top crease if it's ready and has room. `rider` moves with any flower under it.
@@ -123,7 +180,7 @@ fn Water.unfold(edit self, index: Int, edit rider: Square) -> Event? {
         or (@flowers[i].opened == before.opened and @flowers[i].soaked == before.soaked))
   }
 
-  claim @carries(rider, old self, old rider)
+  claim @carries(rider, old self, old rider) and @follows_chance(old self, index)
 
   if not @flowers[index].is_ready() { return none }
   name = @flowers[index].name()
@@ -145,10 +202,13 @@ fn Water.unfold(edit self, index: Int, edit rider: Square) -> Event? {
 fn Water.soak_and_unfold(edit self, edit rider: Square) -> List<Event> {
   claim @terrain == old @terrain and @carries(rider, old self, old rider)
   claim every i, before in old @flowers { @flowers[i].is_a_turn_after(before) }
+  claim @follows_chances(old self, @flowers.size)
 
   var events = List<Event>()
   for edit flower in @flowers { flower.soak() }
   for index in 0..@flowers.size {
+    invariant @follows_chances(old self, index)
+
     if @unfold(index, edit rider) is some(event) { events.push(event) }
   }
 
@@ -157,7 +217,7 @@ fn Water.soak_and_unfold(edit self, edit rider: Square) -> List<Event> {
 
 // Every flower soaks, then each opens a crease if it can, and last the waterlogged ones sink.
 pub fn Water.pass_turn(edit self, edit rider: Square) -> List<Event> {
-  claim @terrain == old @terrain
+  claim @terrain == old @terrain and @follows_turn(rider, old self, old rider)
 
   // The flowers that are left are just those with more than a turn to go, each one turn further on.
   claim every flower in @flowers {
