@@ -1,4 +1,6 @@
 // The flowers that are afloat, and what a turn does to them: soaking, opening, shoving and sinking.
+part water_proofs
+
 import ./flower { Bud, Flower }
 import ./grid { Side, Square }
 import ./terrain { Terrain }
@@ -59,19 +61,27 @@ fn Water.has_room(self, index: Int, side: Side) -> Bool {
   })
 }
 
-// Says whether a flower's top crease is soaked through and would land on water, and whether any
-// flower in its way has room to move.
-spec fn Water.can_open(self, index: Int) -> Bool {
+// Says whether a flower's top crease would land on water, and whether any flower in its way has
+// room to move.
+pub spec fn Water.has_room_to_open(self, index: Int) -> Bool {
   flower = @flowers[index]
   if flower.opened >= flower.bud.creases.size { return false }
   top = flower.bud.creases[flower.opened]
-  flower.soaked >= top.turns and every x: Int, y: Int {
+  every x: Int, y: Int {
     if top.lands_on(flower.heart, x, y) {
       @terrain.has_water(x, y) and every other in 0..@flowers.size {
         if @flowers[other].lies_on(x, y) { @can_move(other, top.side) }
       }
     }
   }
+}
+
+// Says whether a flower's top crease is soaked through, and has room.
+spec fn Water.can_open(self, index: Int) -> Bool {
+  flower = @flowers[index]
+  flower.opened < flower.bud.creases.size
+    and flower.soaked >= flower.bud.creases[flower.opened].turns
+    and @has_room_to_open(index)
 }
 
 // Says whether the flower at `other` is on the square that this flower's top crease opens onto.
