@@ -20,6 +20,10 @@ pub fn Square.toward(self, side: Side, distance: Int) -> Square {
   }
 }
 
+pub spec fn Square.is_beyond(self, start: Square, side: Side, distance: Int) -> Bool {
+  @x == start.x + distance * side.dx and @y == start.y + distance * side.dy
+}
+
 test "going one square toward a side reaches the next square" {
   side = each(Side.all)
   start = Square { x: 4, y: 3 }

@@ -30,6 +30,9 @@ pub fn Pond.has_footing(self, square: Square) -> Bool {
 }
 
 pub fn Pond.outcome(self) -> Outcome {
+  claim (result is :crossed) == (@water.terrain.at(@beetle) is :leaf)
+  claim (result is :dunked) == not @has_footing(@beetle)
+
   if @water.terrain.at(@beetle) is :leaf { return :crossed }
   if @has_footing(@beetle) { :crossing } else { :dunked }
 }
@@ -38,6 +41,52 @@ pub fn Pond.outcome(self) -> Outcome {
 pub fn Pond.landing(self, saucer: Square, side: Side) -> Square? {
   heart = saucer.toward(side, skim)
   if @water.is_clear(saucer.next(side)) and @water.is_clear(heart) { heart } else { none }
+}
+
+spec fn Pond.has_clear_water(self, x: Int, y: Int) -> Bool {
+  @water.terrain.has_water(x, y) and every flower in @water.flowers { not flower.lies_on(x, y) }
+}
+
+// Says whether the beetle can wait, or has footing to walk onto and room for any flower that it
+// tips.
+pub spec fn Pond.allows(self, move: Move) -> Bool {
+  if @outcome() is not :crossing { return false }
+  :walk(side) = move else return true
+  any target: Square {
+    target.is_beyond(@beetle, side, 1) and @has_footing(target) and every flower in @dry {
+      if flower.saucer == target {
+        @has_clear_water(target.x + side.dx, target.y + side.dy)
+          and @has_clear_water(target.x + 2 * side.dx, target.y + 2 * side.dy)
+      }
+    }
+  }
+}
+
+// Says whether this is `before` once the beetle has moved, but before the water has done anything.
+spec fn Pond.follows_step(self, before: Pond, move: Move) -> Bool {
+  :walk(side) = move else return self == before
+  if not @beetle.is_beyond(before.beetle, side, 1) { return false }
+  index = before.dry.find_where(flower => flower.saucer == @beetle)
+    else return @dry == before.dry and @water == before.water
+
+  tipped = @water.flowers.last() else return false
+  @dry == before.dry.without(index)
+    and @water.terrain == before.water.terrain
+    and @water.flowers == before.water.flowers + [tipped]
+    and tipped.bud == before.dry[index].bud
+    and tipped.heart.is_beyond(@beetle, side, 2)
+    and tipped.opened == 0
+    and tipped.soaked == 0
+    and tipped.turns_left == tipped.bud.paper.life
+}
+
+// Says whether this is `before` once the beetle has moved, and the water has had its turn.
+pub spec fn Pond.follows_move(self, before: Pond, move: Move) -> Bool {
+  any stepped: Pond {
+    stepped.follows_step(before, move)
+      and @dry == stepped.dry
+      and @water.follows_turn(@beetle, stepped.water, stepped.beetle)
+  }
 }
 
 // A beetle that walks onto a saucer tips its flower off the far side.
@@ -54,6 +103,9 @@ fn Pond.walk(edit self, side: Side) {
 
 // Plays one turn, in which the beetle moves first and then the water does its work.
 pub fn Pond.play(edit self, move: Move) -> List<Event> {
+  claim succeeds == (old self).allows(move)
+  claim if succeeds { @follows_move(old self, move) }
+
   // A move that's refused takes no time.
   claim if fails { self == old self }
 
@@ -100,6 +152,34 @@ pub fn Pond.play(edit self, move: Move) -> List<Event> {
     }
   }
 
+  // The beetle ends up where it stepped, or in that same place on a flower that has been pushed.
+  claim if succeeds {
+    square = if move is :walk(side) { (old @beetle).next(side) } else { old @beetle }
+    (@water.terrain.at(square) is :water or @beetle == square)
+      and every before in old @water.flowers {
+        if before.turns_left > 1 and before.lies_on(square.x, square.y) {
+          any flower in @water.flowers {
+            flower.is_a_turn_after(before)
+              and @beetle.x - flower.heart.x == square.x - before.heart.x
+              and @beetle.y - flower.heart.y == square.y - before.heart.y
+          }
+        }
+      }
+  }
+
+  // The flower from the beetle's saucer is afloat, two squares beyond it unless a petal was due.
+  claim if succeeds and move is :walk(side) {
+    saucer = (old @beetle).next(side)
+    if (old @dry).first_where(flower => flower.saucer == saucer) is some(tipped) {
+      any flower in @water.flowers {
+        flower.bud == tipped.bud
+          and flower.is_on_first_turn()
+          and (flower.heart.is_beyond(saucer, side, 2)
+            or any before in old @water.flowers { before.is_due() })
+      }
+    }
+  }
+
   if @outcome() is not :crossing { fail Refusal.is_over }
   spec afloat = @water.flowers
   if move is :walk(side) { @walk(side) }
@@ -108,5 +188,9 @@ pub fn Pond.play(edit self, move: Move) -> List<Event> {
       or (flower.opened == 0 and flower.soaked == 0 and flower.turns_left == flower.bud.paper.life)
   }
 
-  @water.pass_turn(edit @beetle)
+  spec stepped = self
+  prove stepped.follows_step(old self, move)
+  events = @water.pass_turn(edit @beetle)
+  proof water.only_petals_push(stepped.water, stepped.beetle, @water, @beetle)
+  events
 }
