@@ -24,6 +24,13 @@ pub fn App.new() -> App {
 pub fn App.basin(self) -> Basin { basins.all[@basin_index] }
 
 pub fn App.play(edit self, move: Move) {
+  // The player's move is one turn by the pond's rules, or else changes nothing in the basin.
+  claim if (old @attempt.pond).allows(move) {
+    @attempt.pond.follows_move(old @attempt.pond, move)
+  } else {
+    @attempt == old @attempt
+  }
+
   @notice = none
   @attempt.play(move) catch refusal { @notice = :refused(refusal) }
   if @attempt.pond.outcome() is :crossed {
@@ -38,6 +45,8 @@ pub fn App.undo(edit self) {
 }
 
 pub fn App.ask_for_hint(edit self) {
+  claim @attempt == old @attempt
+
   if hint.for_attempt(@attempt) is some(found) { @notice = :hint(found) }
 }
 

@@ -10,6 +10,11 @@ pub type Attempt { pub readonly pond: Pond, pub readonly turns: List<Turn> }
 pub fn Attempt.new(take pond: Pond) -> Attempt { Attempt { pond, turns: [] } }
 
 pub fn Attempt.play(edit self, move: Move) {
+  claim succeeds == (old @pond).allows(move)
+  claim if succeeds {
+    @pond.follows_move(old @pond, move) and @turns.size == old @turns.size + 1
+  }
+
   claim if fails { self == old self }
 
   var next = @pond
