@@ -1,57 +1,15 @@
-// Checks crowded water against a plain model, which paints each flower's name on a map and crosses
-// its creases off a list.
+// Checks crowded water, and whole crossings, against the plain model.
 import random
 import ./flower { Bud, Crease, Paper }
 import ./grid { Side, Square }
+import ./moves
+import ./plain { Game, Model, Sketch, Spot }
+import ./plan
+import ./pond { Pond }
 import ./terrain { Ground, Terrain }
 import ./water { Water }
 
 const size = 6
-
-type Spot = (Int, Int)
-
-// Each fold is the offset of its square from the heart, and the wet turns that it has left.
-data Sketch { name: Char, heart: Spot, folds: List<(Spot, Int)>, life: Int }
-data Model { free: Set<Spot>, paint: Map<Spot, Char>, sketches: List<Sketch>, rider: Spot }
-
-fn plus(a: Spot, b: Spot) -> Spot { (a.0 + b.0, a.1 + b.1) }
-
-fn Model.push(edit self, name: Char, step: Spot) -> Bool {
-  spots = @paint.keys().filter(spot => @paint.get(spot) == name)
-  moved = spots.map(spot => plus(spot, step))
-  if not moved.all(spot => @free.has(spot) and (spots.has(spot) or not @paint.has(spot))) {
-    return false
-  }
-
-  @paint.retain((_, owner) => owner != name)
-  for spot in moved { @paint[spot] = name }
-  if spots.has(@rider) { @rider = plus(@rider, step) }
-  for edit sketch in @sketches {
-    if sketch.name == name { sketch.heart = plus(sketch.heart, step) }
-  }
-
-  true
-}
-
-fn Model.pass_turn(edit self) {
-  for i in 0..@sketches.size {
-    @sketches[i].life -= 1
-    if @sketches[i].folds.is_empty() { continue }
-    (offset, turns) = @sketches[i].folds[0]
-    @sketches[i].folds[0].1 = max(turns - 1, 0)
-    spot = plus(@sketches[i].heart, offset)
-    if turns > 1 or not @free.has(spot) { continue }
-    if @paint.get(spot) is some(other) and not @push(other, (offset.0.sign(), offset.1.sign())) {
-      continue
-    }
-
-    @paint[spot] = @sketches[i].name
-    _ = @sketches[i].folds.remove(0)
-  }
-
-  @sketches.retain(sketch => sketch.life > 0)
-  @paint.retain((_, owner) => @sketches.any(sketch => sketch.name == owner))
-}
 
 // Returns one random flower in both forms.
 fn fold_flower(edit rng: random.Rng, name: Char, heart: Spot) -> (Bud, Sketch) {
@@ -77,8 +35,8 @@ fn fold_flower(edit rng: random.Rng, name: Char, heart: Spot) -> (Bud, Sketch) {
 }
 
 fn expect_same(water: Water, model: Model) {
-  for y in -1..=size {
-    for x in -1..=size {
+  for y in -1..=water.terrain.rows.size {
+    for x in -1..=water.terrain.rows[0].size {
       name = water.flower_at(Square { x, y }).map(index => water.flowers[index].name())
       expect name == model.paint.get((x, y))
     }
@@ -93,6 +51,8 @@ fn expect_same(water: Water, model: Model) {
 
     expect displayed == model.sketches[i].folds.map(fold => fold.1)
     expect flower.turns_left == model.sketches[i].life
+    expect flower.name() == model.sketches[i].name
+    expect (flower.heart.x, flower.heart.y) == model.sketches[i].heart
   }
 }
 
@@ -136,4 +96,45 @@ test "crowded water behaves as the model does" {
 
   // The runs have to reach the hard cases.
   expect shoves > 100 and waits > 100 and rides > 10
+}
+
+fn expect_same_crossing(pond: Pond, game: Game) {
+  expect_same(pond.water, game.model)
+  expect (pond.beetle.x, pond.beetle.y) == game.model.rider
+  expect pond.dry.map(flower => (flower.bud.name, (flower.saucer.x, flower.saucer.y)))
+    == game.dry.map(sketch => (sketch.name, sketch.heart))
+  expect (pond.outcome() is :crossed) == game.is_across()
+  expect (pond.outcome() is :dunked) == game.is_dunked()
+}
+
+test "a crossing of a random basin goes as the model's does" {
+  set_time_limit(120s)
+  var shoves = 0, rides = 0, dunkings = 0, bad_tips = 0, tips = Set<u8>()
+  for seed in 0..1500 {
+    var rng = random.new(u64(seed))
+    basin = plain.random_basin(edit rng)
+    var pond = plan.parse(basin), game = Game(basin)
+    for _ in 0..60 {
+      letter = game.restless_move(edit rng)
+      before = game
+      refusal = game.play(letter)
+      var was_refused = false
+      events = pond.play(moves.parse("{Char(letter)}")[0]) catch reason {
+        was_refused = true
+        if reason is :no_room_to_land(_) { bad_tips += 1 }
+        []
+      }
+
+      expect was_refused == (refusal is not none)
+      expect_same_crossing(pond, game)
+      if was_refused { continue }
+      shoves += events.count(event => event is :shoved(_, _, _))
+      if game.dry.size < before.dry.size { tips.add(letter) }
+      if game.model.rider != plain.plus(before.model.rider, plain.step_for(letter)) { rides += 1 }
+      if game.is_dunked() { dunkings += 1 }
+    }
+  }
+
+  // The runs have to reach the hard cases.
+  expect shoves > 100 and rides > 10 and dunkings > 10 and bad_tips > 10 and tips.size == 4
 }
