@@ -32,3 +32,12 @@ test "a flower that's about to be tipped shows where it will lie, and its crease
 test "a flower with no room to land has no forecast" {
   expect middle_row("@A.#\n\nA thin W2", "") == "█•┃•█▐◂A█▌     █████"
 }
+
+test "two flowers afloat are both drawn, and a crease to the north shows its turns" {
+  var attempt = Attempt.new(plan.parse("#A...\n#....\n@B...\n\nA thin E1\nB thick N5"))
+  for move in moves.parse("NNEWSSE") { attempt.play(move) }
+  rows = draw(attempt).text().replace("~", " ").lines().map(row => copy row.trim_end())
+  expect rows[1] == "█████(█◦█)     █·A·█────█"
+  expect rows[5] == "▜███▛            ↑4"
+  expect rows[7] == "█████(•┃•)     ██B██"
+}

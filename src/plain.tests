@@ -7,7 +7,14 @@ pub type Spot = (Int, Int)
 // Each fold is the offset of its square from the heart, and the wet turns that it has left.
 pub data Sketch { name: Char, heart: Spot, folds: List<(Spot, Int)>, life: Int }
 
-pub data Model { free: Set<Spot>, paint: Map<Spot, Char>, sketches: List<Sketch>, rider: Spot }
+// `rings` are the hearts of the flowers that sank in the last turn.
+pub data Model {
+  free: Set<Spot>,
+  paint: Map<Spot, Char>,
+  sketches: List<Sketch>,
+  rider: Spot,
+  rings: List<Spot> = [],
+}
 
 const compass: List<(u8, Spot)> = [('N', (0, -1)), ('E', (1, 0)), ('S', (0, 1)), ('W', (-1, 0))]
 
@@ -49,6 +56,7 @@ pub fn Model.pass_turn(edit self) {
     _ = @sketches[i].folds.remove(0)
   }
 
+  @rings = @sketches.filter(sketch => sketch.life == 0).map(sketch => sketch.heart)
   @sketches.retain(sketch => sketch.life > 0)
   @paint.retain((_, owner) => @sketches.any(sketch => sketch.name == owner))
 }
@@ -89,6 +97,10 @@ fn read_flower(line: Str, places: Map<Char, Spot>) -> Sketch {
 
 fn Game.bears(self, spot: Spot) -> Bool {
   @model.paint.has(spot) or @map.get(spot) is some('#' | '@' | '>' | 'A'..='Z')
+}
+
+pub fn Game.flower_on(self, spot: Spot) -> Sketch? {
+  @model.sketches.first_where(sketch => @model.paint.get(spot) == sketch.name)
 }
 
 pub fn Game.is_across(self) -> Bool { @map.get(@model.rider) == '>' }

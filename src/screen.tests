@@ -1,0 +1,214 @@
+// Plays each basin by its keys, and after every key reads the screen back and compares it with the
+// plain model.
+import random
+import extra/term_ui as ui
+import extra/tui { Frame, Style }
+import ./app { App }
+import ./basins
+import ./palette { Tint }
+import ./plain { Game, Sketch, Spot }
+import ./solver
+import ./view
+
+data Cell { char: Char, style: Style }
+type Cells = List<List<Cell>>
+
+// `history` has the model after each turn, and starts with the basin as it was laid out.
+type Player { app: App, session: ui.Session, history: List<Game> }
+
+fn Player.new(basin: Size) -> Player {
+  var app = App.new()
+  app.start_basin(basin)
+  Player { app, session: ui.Session.new((80, 24)), history: [Game(basins.all[basin].plan)] }
+}
+
+fn Player.game(self) -> read Game { @history[@history.size - 1] }
+
+table key_for(letter: u8) -> Str {
+  'N'  => "w"
+  'E'  => "d"
+  'S'  => "s"
+  'W'  => "a"
+  else => " "
+}
+
+fn Player.play(edit self, letter: u8) {
+  var game = copy @game()
+  if game.play(letter) is none { @history.push(game) }
+  @press(key_for(letter))
+}
+
+fn Player.undo(edit self) {
+  if @history.size > 1 { _ = @history.pop() }
+  @press("u")
+}
+
+fn Player.press(edit self, key: Str) {
+  @session.send_keys(key)
+  frame = @session.render((edit provider) => with ui.View = edit provider { view.show(edit @app) })
+  expect frame.text().lines()[0].contains("Turn {@history.size - 1} · Par {@app.basin().par}")
+  @expect_picture(read_cells(frame))
+}
+
+fn read_cells(frame: Frame) -> Cells {
+  frame.runs().map(row => row.flat_map(run => run.text.char_list()
+    .map(char => Cell { char, style: run.style })))
+}
+
+fn cell_at(cells: Cells, spot: Spot, column: Int, row: Int) -> Cell {
+  cells[1 + spot.1 * 3 + row][1 + spot.0 * 5 + column]
+}
+
+// `label` is where a folded petal's arrow is in the tile that it will lie on, and `mark` is where
+// its marker is in the tile of its heart.
+data Way { step: Spot, arrow: Char, label: Spot, marker: Char, mark: Spot }
+
+const ways = [
+  Way { step: (0, -1), arrow: '↑', label: (2, 2), marker: '▴', mark: (2, 0) },
+  Way { step: (1, 0), arrow: '→', label: (0, 1), marker: '▸', mark: (3, 1) },
+  Way { step: (0, 1), arrow: '↓', label: (2, 0), marker: '▾', mark: (2, 2) },
+  Way { step: (-1, 0), arrow: '←', label: (3, 1), marker: '◂', mark: (1, 1) },
+]
+
+fn way_to(offset: Spot) -> Way {
+  ways.first_where(way => way.step == (offset.0.sign(), offset.1.sign())) else panic("it's a heart")
+}
+
+fn Player.dye(self, name: Char) -> Tint {
+  dry = @app.attempt.turns.first()?.before.dry else @app.attempt.pond.dry
+  palette.paper(
+    dry.first_where(flower => flower.bud.name == name)?.bud.value else panic("{name} isn't here")
+  )
+}
+
+// Returns each flower that the beetle's next step could tip, as it would lie once it had landed.
+fn previews(game: Game) -> List<Sketch> {
+  ways.filter_map(way => {
+    sketch = try game.dry.first_where(dry => dry.heart == plain.plus(game.model.rider, way.step))
+    Sketch { ..sketch, heart: try game.landing(sketch, way.step) }
+  })
+}
+
+fn Player.expect_picture(self, cells: Cells) {
+  labels = @labels()
+  for spot, _ in @game().map {
+    expect (spot, read_middle(cells, spot)) == (spot, @middle_of(spot))
+    @expect_dye(cells, spot)
+    for way in ways {
+      expect (spot, way.arrow, read_label(cells, spot, way))
+        == (spot, way.arrow, labels.get((spot, way.step)))
+
+      // A mark shares its cell with the label of a petal that comes the other way.
+      is_hidden = spot == @game().model.rider or labels.has((spot, (-way.step.0, -way.step.1)))
+      is_marked = cell_at(cells, spot, way.mark.0, way.mark.1).char == way.marker
+      expect (spot, way.marker, is_marked)
+        == (spot, way.marker, @has_fold(spot, way) and not is_hidden)
+    }
+  }
+}
+
+// Reads ripples as plain water, and reeds as they're written in a plan.
+fn read_middle(cells: Cells, spot: Spot) -> Char {
+  middle = cell_at(cells, spot, 2, 1)
+  if middle.style == palette.reed.on(palette.water) { return '%' }
+  if middle.char == '~' { ' ' } else { middle.char }
+}
+
+fn read_label(cells: Cells, spot: Spot, way: Way) -> Label? {
+  if cell_at(cells, spot, way.label.0, way.label.1).char != way.arrow { return none }
+  number = cell_at(cells, spot, way.label.0 + 1, way.label.1)
+  Label { turns: "{number.char}", style: number.style }
+}
+
+fn Player.has_fold(self, heart: Spot, way: Way) -> Bool {
+  (@game().dry + @game().model.sketches).any(
+    sketch => sketch.heart == heart and sketch.folds.any(fold => way_to(fold.0) == way)
+  )
+}
+
+// Paper has its own flower's dye, even under the beetle, and fades in its last three turns.
+fn Player.expect_dye(self, cells: Cells, spot: Spot) {
+  owner = @game().flower_on(spot) else return
+  tint = @dye(owner.name).mixed_with(palette.water, [0, 50, 35, 20].get(owner.life) else 0)
+  has_beetle = spot == @game().model.rider
+  has_pollen = spot == owner.heart and owner.folds.is_empty() and not has_beetle
+  cell = if has_beetle { cell_at(cells, spot, 1, 0) } else { cell_at(cells, spot, 2, 1) }
+  expect cell.style.background
+    == palette.ink.on(if has_pollen { palette.pollen } else { tint }).background
+}
+
+data Label { turns: Text, style: Style }
+
+// Gives the label for each square and way. Where two flowers share one, it's the younger one's.
+fn Player.labels(self) -> Map<(Spot, Spot), Label> {
+  game = @game()
+  var labels = Map<(Spot, Spot), Label>()
+  for sketch in previews(game) + game.model.sketches {
+    dye = @dye(sketch.name)
+    for index, (offset, turns) in sketch.folds {
+      is_soaking = index == 0 and game.model.sketches.has(sketch)
+      style = if is_soaking { palette.soaking(dye) } else { dye.on(palette.shadow) }
+      labels[(plain.plus(sketch.heart, offset), way_to(offset).step)] = Label {
+        turns: "{turns}",
+        style,
+      }
+    }
+  }
+
+  labels
+}
+
+// Returns what belongs in the very middle of a square's tile, which no label covers.
+fn Player.middle_of(self, spot: Spot) -> Char {
+  game = @game()
+  if spot == game.model.rider { return '┃' }
+  for sketch in game.dry + game.model.sketches + previews(game) {
+    if sketch.heart == spot { return sketch.name }
+  }
+
+  if game.flower_on(spot) is some(owner) {
+    is_thick = @history[0].dry.any(dry => dry.name == owner.name and dry.life == 20)
+    if spot.0 == owner.heart.0 {
+      return if is_thick { '║' } else { '│' }
+    }
+
+    return if is_thick { '═' } else { '─' }
+  }
+
+  match game.map.get(spot) {
+    some('#' | '@') => '█'
+    some('A'..='Z') => '◦'
+    some('>') => '★'
+    some('%') => '%'
+    else => if game.model.rings.has(spot) { '○' } else { ' ' }
+  }
+}
+
+fn route_across(basin: Size) -> List<u8> {
+  route = solver.shortest_route(basins.all[basin].start()) else panic("it can't be crossed")
+  route.map(move => if move is :walk(side) { side.name.upper_ascii()[0] } else { '.' })
+}
+
+test "the screen shows what the model does, all the way across and back by undo" {
+  set_time_limit(120s)
+  basin = each(0..basins.all.size)
+  route = route_across(basin)
+  var player = Player(basin)
+  player.press("")
+  for letter in route { player.play(letter) }
+  expect player.game().is_across()
+  for _ in route { player.undo() }
+}
+
+// The route gets flowers afloat and the beetle onto them, which random keys would seldom do.
+test "the screen shows what the model does when the player strays at any point of the route" {
+  set_time_limit(120s)
+  basin = each(0..basins.all.size)
+  var player = Player(basin), rng = random.new(u64(basin))
+  for letter in route_across(basin) {
+    turns = player.history.size
+    for _ in 0..8 { player.play(player.game().restless_move(edit rng)) }
+    while player.history.size > turns { player.undo() }
+    player.play(letter)
+  }
+}
