@@ -7,12 +7,13 @@ pub type Spot = (Int, Int)
 // Each fold is the offset of its square from the heart, and the wet turns that it has left.
 pub data Sketch { name: Char, heart: Spot, folds: List<(Spot, Int)>, life: Int }
 
-// `rings` are the hearts of the flowers that sank in the last turn.
+// `news` says what happened in the last turn, and `rings` are the hearts of the flowers that sank.
 pub data Model {
   free: Set<Spot>,
   paint: Map<Spot, Char>,
   sketches: List<Sketch>,
   rider: Spot,
+  news: List<Text> = [],
   rings: List<Spot> = [],
 }
 
@@ -40,23 +41,38 @@ fn Model.push(edit self, name: Char, step: Spot) -> Bool {
   true
 }
 
+fn word_for(offset: Spot) -> Str {
+  if offset.1 < 0 { return "north" }
+  if offset.1 > 0 { return "south" }
+  if offset.0 > 0 { "east" } else { "west" }
+}
+
 pub fn Model.pass_turn(edit self) {
+  @news = []
   for i in 0..@sketches.size {
     @sketches[i].life -= 1
     if @sketches[i].folds.is_empty() { continue }
     (offset, turns) = @sketches[i].folds[0]
     @sketches[i].folds[0].1 = max(turns - 1, 0)
+    if turns > 1 { continue }
+    name = @sketches[i].name
     spot = plus(@sketches[i].heart, offset)
-    if turns > 1 or not @free.has(spot) { continue }
-    if @paint.get(spot) is some(other) and not @push(other, (offset.0.sign(), offset.1.sign())) {
+    neighbor = @paint.get(spot)
+    if not @free.has(spot)
+        or (neighbor is some(other) and not @push(other, (offset.0.sign(), offset.1.sign()))) {
+      @news.push("{name} waits for room to the {word_for(offset)}.")
       continue
     }
 
-    @paint[spot] = @sketches[i].name
+    deed = if neighbor is some(other) { "shoves {other}" } else { "opens" }
+    @news.push("{name} {deed} {word_for(offset)}.")
+    @paint[spot] = name
     _ = @sketches[i].folds.remove(0)
   }
 
-  @rings = @sketches.filter(sketch => sketch.life == 0).map(sketch => sketch.heart)
+  sunk = @sketches.filter(sketch => sketch.life == 0)
+  @news += sunk.map(sketch => "{sketch.name} sinks.")
+  @rings = sunk.map(sketch => sketch.heart)
   @sketches.retain(sketch => sketch.life > 0)
   @paint.retain((_, owner) => @sketches.any(sketch => sketch.name == owner))
 }

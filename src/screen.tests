@@ -34,8 +34,9 @@ table key_for(letter: u8) -> Str {
 
 fn Player.play(edit self, letter: u8) {
   var game = copy @game()
-  if game.play(letter) is none { @history.push(game) }
-  @press(key_for(letter))
+  refusal = game.play(letter)
+  if refusal is none { @history.push(game) }
+  @press(key_for(letter), refusal)
 }
 
 fn Player.undo(edit self) {
@@ -43,11 +44,14 @@ fn Player.undo(edit self) {
   @press("u")
 }
 
-fn Player.press(edit self, key: Str) {
+fn Player.press(edit self, key: Str, refusal: Text? = none) {
   @session.send_keys(key)
   frame = @session.render((edit provider) => with ui.View = edit provider { view.show(edit @app) })
   expect frame.text().lines()[0].contains("Turn {@history.size - 1} · Par {@app.basin().par}")
-  @expect_picture(read_cells(frame))
+  cells = read_cells(frame)
+  @expect_picture(cells)
+  @expect_cards(cells)
+  @expect_news(cells[22], refusal)
 }
 
 fn read_cells(frame: Frame) -> Cells {
@@ -182,6 +186,66 @@ fn Player.middle_of(self, spot: Spot) -> Char {
     some('%') => '%'
     else => if game.model.rings.has(spot) { '○' } else { ' ' }
   }
+}
+
+fn text_of(cells: [Cell]) -> Text { cells.map(cell => "{cell.char}").join("").trim() }
+
+fn Player.expect_cards(self, cells: Cells) {
+  for index, written in @history[0].dry {
+    afloat = @game().model.sketches.first_where(sketch => sketch.name == written.name)
+    (state, folded) = if @game().dry.has(written) {
+      ("lasts {written.life}", written.folds)
+    } else if afloat is some(sketch) {
+      ("sinks in {sketch.life}", sketch.folds)
+    } else {
+      ("sunk", [])
+    }
+
+    spent = written.folds[..written.folds.size - folded.size].map(fold => "{way_to(fold.0).arrow}·")
+    to_come = folded.map(fold => "{way_to(fold.0).arrow}{fold.1}")
+    paper = if written.life == 20 { "thick" } else { "thin " }
+    heading = cells[2 + index * 3][57..]
+    folds = cells[3 + index * 3][57..]
+    expect text_of(heading) == "{written.name}  {paper} {state}"
+    expect heading[2].style.background == palette.ink.on(@dye(written.name)).background
+    expect text_of(folds) == (spent + to_come).join(" ")
+
+    // Only the crease that's soaking is picked out.
+    picked = folds.filter(cell => cell.style == palette.soaking(@dye(written.name)))
+    expect text_of(picked) == if afloat is none { "" } else { to_come.first() else "" }
+  }
+}
+
+fn Player.expect_news(self, line: [Cell], refusal: Text?) {
+  game = @game()
+  if game.is_across() or game.is_dunked() {
+    expect text_of(line).starts_with(
+      if game.is_across() { "Across in {@history.size - 1} turns!" } else { "Splash!" }
+    )
+    return
+  }
+
+  var sentences = List<Text>()
+  if game.flower_on(game.model.rider) is some(underfoot) and underfoot.life <= 3 {
+    sentences.push(
+      if underfoot.life == 1 {
+        "Step off {underfoot.name} now!"
+      } else {
+        "{underfoot.name} sinks in {underfoot.life} turns."
+      }
+    )
+  }
+
+  expect line[1].style.bold == not sentences.is_empty()
+  if refusal is some(reason) {
+    sentences.push(reason)
+  } else {
+    sentences += game.model.news.filter(sentence => sentence.contains("shoves"))
+    sentences += game.model.news.filter(sentence => not sentence.contains("shoves"))
+  }
+
+  whole = sentences.join(" ")
+  expect text_of(line) == if whole.size <= 78 { whole } else { "{whole[..77]}…" }
 }
 
 fn route_across(basin: Size) -> List<u8> {
