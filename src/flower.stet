@@ -50,6 +50,13 @@ fn has_no_repeats(creases: [Crease]) -> Bool {
 pub data Bud { name: Char, paper: Paper, creases: List<Crease> }
   where suits(paper, creases) and unrolls_outward(creases) and has_no_repeats(creases)
 
+// Every crease takes time, and any in thick paper takes longer than any in thin.
+pub proof fn thick_opens_slower(thick: Bud, thin: Bud) {
+  require thick.paper is :thick and thin.paper is :thin
+
+  claim every slow in thick.creases, quick in thin.creases { slow.turns > quick.turns > 0 }
+}
+
 // A flower in the water.
 pub type Flower {
   pub readonly bud: Frozen<Bud>,
