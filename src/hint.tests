@@ -18,6 +18,7 @@ test "when the leaf is out of reach, a hint gives the fewest turns to undo" {
   expect hint_after("E.....") == :undo(1)
   expect hint_after("E.......") == :undo(3)
   expect hint_after("E.EEE....") == :undo(1)
+  expect hint_after(".".repeat(20) + "E" + ".".repeat(30)) == :undo(26)
 }
 
 test "hints lead across any basin, from wherever the player has wandered" (
@@ -31,7 +32,11 @@ test "hints lead across any basin, from wherever the player has wandered" (
   }
 
   if for_attempt(attempt) is some(:undo(turns)) {
-    for _ in 0..turns { attempt.undo() }
+    for _ in 0..turns {
+      // No fewer would have done.
+      expect solver.shortest_route(attempt.pond) is none
+      attempt.undo()
+    }
   }
 
   for move in solver.shortest_route(attempt.pond) else panic("the undo wasn't enough") {
