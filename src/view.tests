@@ -1,5 +1,6 @@
 import extra/tui { Frame }
 import ./grid { Square }
+import ./solver
 
 type Game { app: App = App.new(), session: ui.Session = ui.Session.new((80, 24)) }
 
@@ -104,10 +105,42 @@ test "the list keeps the best crossing" {
   expect screen_after("{slow}rdd  dddddddr{slow}b").contains("best 11 ★")
 }
 
+test "a dunking is no score" {
+  expect screen_after("dd  ddd   ").contains("Splash!") and app_after("dd  ddd   ").best.is_empty()
+}
+
+test "each basin in the list has its own par and score, and only par earns a star" {
+  var game = Game {}
+  game.press("  dd  ddddddd\r")
+  route = solver.shortest_route(game.app.attempt.pond) else panic("it can't be crossed")
+  for move in route { game.app.play(move) }
+  rows = game.press("b")
+    .text()
+    .lines()
+    .filter_map(
+      row => row.split_text("│")
+        .list()
+        .first_where(part => part.contains(" par "))
+        .map(part => part.words().list().join(" "))
+    )
+  expect rows[..3] == [
+    "1. First Fold par 11 best 13",
+    "2. Which Way? par 19 best 19 ★",
+    "3. Thick and Thin par 20",
+  ]
+}
+
+test "a later basin is the one that's restarted, and that the list starts at" {
+  third = "b\x1b[B\x1b[B\r"
+  expect app_after(third).basin_index == 2 and screen_after(third).contains("Thick paper opens")
+  expect app_after(third + each("ddhr", "ddhb\r")) == app_after(third)
+}
+
 test "? shows all of the rules, and q still quits" {
   var game = Game {}
   screen = game.press("?").text()
   expect screen.contains("Walk the beetle") and screen.contains("and thick paper after 20.")
+  expect screen.contains("Thin paper sinks after 9 wet turns")
   game.press("q")
   expect game.session.has_quit()
 }
@@ -124,7 +157,9 @@ test "a player who follows the hints crosses every basin in its par" {
       game.press(key)
     }
 
-    expect game.press("").text().contains("Across in {basin.par} turns! That can't be beaten.")
+    screen = game.press("").text()
+    expect screen.contains("Across in {basin.par} turns! That can't be beaten.")
+    expect screen.contains("Press Enter for your scores.") == (basins.all.last() == basin)
     game.press("\r")
   }
 
