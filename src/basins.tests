@@ -1,3 +1,4 @@
+import ./palette
 import ./plain { Game }
 import ./solver
 
@@ -16,6 +17,12 @@ test "every basin is the same size, and has a flower on each saucer" {
   expect rows.size == height and rows.all(row => row.size == width)
   expect rows.sum(row => row.count(ground => ground is :saucer)) == pond.dry.size
   expect Set.of(pond.dry.map(flower => flower.saucer)).size == pond.dry.size
+}
+
+// A crease's label has only its color to say whose it is.
+test "no two flowers in a basin have the same color" {
+  dry = all[each(0..all.size)].start().dry
+  expect Set.of(dry.map(flower => palette.paper(flower.bud.value))).size == dry.size
 }
 
 test "after the first three basins, the shortest way across takes a shove" {

@@ -41,3 +41,18 @@ test "two flowers afloat are both drawn, and a crease to the north shows its tur
   expect rows[5] == "▜███▛            ↑4"
   expect rows[7] == "█████(•┃•)     ██B██"
 }
+
+test "every flower afloat is drawn, however many there are" {
+  names = "ABCDE".char_list()
+  map = names.map(name => "{if name == 'A' { '@' } else { '#' }}{name}..\n").join("")
+  var attempt = Attempt.new(plan.parse(map + names.map(name => "\n{name} thick").join("")))
+  for move in moves.parse("EWS".repeat(4) + "E") { attempt.play(move) }
+  picture = draw(attempt).text()
+  expect attempt.pond.dry.is_empty() and names.all(name => picture.contains("·{name}·"))
+}
+
+test "only the end of a long petal is pointed" {
+  var attempt = Attempt.new(plan.parse("@A....\n\nA thin E1 E1"))
+  for move in moves.parse("E.") { attempt.play(move) }
+  expect draw(attempt).text().lines()[0].contains("▟███▙▟█▄▖")
+}
