@@ -217,9 +217,18 @@ fn Water.soak_and_unfold(edit self, edit rider: Square) -> List<Event> {
   var events = List<Event>()
   for edit flower in @flowers { flower.soak() }
   for index in 0..@flowers.size {
+    invariant @terrain == old @terrain and @carries(rider, old self, old rider)
+
+    // The flowers that are still to have their chances haven't opened in this turn.
+    invariant every i, before in old @flowers {
+      @flowers[i].is_a_turn_after(before) and (i < index or @flowers[i].opened == before.opened)
+    }
+
     invariant @follows_chances(old self, index)
 
+    spec waiting = self
     if @unfold(index, edit rider) is some(event) { events.push(event) }
+    prove waiting.follows_chances(old self, index) and @follows_chance(waiting, index)
   }
 
   events
