@@ -217,18 +217,15 @@ fn Water.soak_and_unfold(edit self, edit rider: Square) -> List<Event> {
   var events = List<Event>()
   for edit flower in @flowers { flower.soak() }
   for index in 0..@flowers.size {
-    invariant @terrain == old @terrain and @carries(rider, old self, old rider)
+    // The flowers before `index` have had their chances, in order.
+    invariant @follows_chances(old self, index)
 
     // The flowers that are still to have their chances haven't opened in this turn.
     invariant every i, before in old @flowers {
       @flowers[i].is_a_turn_after(before) and (i < index or @flowers[i].opened == before.opened)
     }
 
-    invariant @follows_chances(old self, index)
-
-    spec waiting = self
     if @unfold(index, edit rider) is some(event) { events.push(event) }
-    prove waiting.follows_chances(old self, index) and @follows_chance(waiting, index)
   }
 
   events
@@ -249,10 +246,15 @@ pub fn Water.pass_turn(edit self, edit rider: Square) -> List<Event> {
     }
   }
 
-  // The rider is never shoved off a flower or off the shore.
+  // The rider is never shoved from its place on a flower, or off the shore.
   claim every before in old @flowers {
     if before.turns_left > 1 and before.lies_on((old rider).x, (old rider).y) {
-      any flower in @flowers { flower.lies_on(rider.x, rider.y) }
+      any flower in @flowers {
+        flower.is_a_turn_after(before)
+          and flower.lies_on(rider.x, rider.y)
+          and rider.x - flower.heart.x == (old rider).x - before.heart.x
+          and rider.y - flower.heart.y == (old rider).y - before.heart.y
+      }
     }
   }
 
