@@ -217,15 +217,22 @@ fn Water.soak_and_unfold(edit self, edit rider: Square) -> List<Event> {
   var events = List<Event>()
   for edit flower in @flowers { flower.soak() }
   for index in 0..@flowers.size {
-    // The flowers before `index` have had their chances, in order.
-    invariant @follows_chances(old self, index)
+    // The rider keeps its place through every push.
+    invariant @terrain == old @terrain and @carries(rider, old self, old rider)
 
     // The flowers that are still to have their chances haven't opened in this turn.
     invariant every i, before in old @flowers {
       @flowers[i].is_a_turn_after(before) and (i < index or @flowers[i].opened == before.opened)
     }
 
+    // The flowers before `index` have had their chances, in order.
+    invariant @follows_chances(old self, index)
+
+    spec waiting = self
     if @unfold(index, edit rider) is some(event) { events.push(event) }
+
+    // This is the `before` that `follows_chances` asks for, which is slow to search for.
+    prove waiting.follows_chances(old self, index) and @follows_chance(waiting, index)
   }
 
   events
