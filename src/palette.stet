@@ -23,11 +23,12 @@ pub const slate = Tint { red: 34, green: 36, blue: 42 }
 pub const muted = Tint { red: 150, green: 156, blue: 164 }
 pub const cream = Tint { red: 250, green: 246, blue: 234 }
 
+// A terminal with only 16 colors shows the water as cyan, so no dye may be cyan, or fade to it.
 const dyes = [
   Tint { red: 244, green: 114, blue: 170 },
   Tint { red: 246, green: 184, blue: 56 },
   Tint { red: 170, green: 138, blue: 250 },
-  Tint { red: 84, green: 210, blue: 214 },
+  Tint { red: 124, green: 230, blue: 85 },
 ]
 
 type Percent = Int where 0 <= it <= 100

@@ -155,8 +155,7 @@ fn draw_flower(edit frame: Frame, flower: Flower) {
     square = crease.square(flower.heart)
     is_tip = not flower.covers(square.next(crease.side))
     stamp(edit frame, square, petal_sprite(crease.side, is_tip), tint.on(palette.water))
-    rib = tint.mixed_with(palette.ink, 35).on(tint)
-    stamp(edit frame, square, rib_sprite(crease.side, flower.bud.paper), rib)
+    stamp(edit frame, square, rib_sprite(crease.side, flower.bud.paper), palette.ink.on(tint))
   }
 
   stamp(edit frame, flower.heart, slab, tint.on(palette.water))
