@@ -4,9 +4,13 @@ import random
 import extra/term_ui as ui
 import extra/tui { Frame, Style }
 import ./app { App }
+import ./attempt { Attempt }
 import ./basins
+import ./moves
 import ./palette { Tint }
+import ./picture
 import ./plain { Game, Sketch, Spot }
+import ./pond { Pond }
 import ./solver
 import ./view
 
@@ -274,5 +278,34 @@ test "the screen shows what the model does when the player strays at any point o
     for _ in 0..8 { player.play(player.game().restless_move(edit rng)) }
     while player.history.size > turns { player.undo() }
     player.play(letter)
+  }
+}
+
+// This knows nothing of which label goes on top.
+fn expect_countdowns(attempt: Attempt, game: Game) {
+  rows = picture.draw(attempt).text().lines().map(row => row.char_list())
+  for sketch in game.model.sketches {
+    (offset, turns) = sketch.folds.first() else continue
+    spot = plain.plus(sketch.heart, offset)
+    if not game.map.has(spot) { continue }
+    way = way_to(offset)
+    label = rows[spot.1 * 3 + way.label.1][spot.0 * 5 + way.label.0..]
+    expect (spot, "{label[0]}{label[1]}") == (spot, "{way.arrow}{turns}")
+  }
+}
+
+test "in every position that a player can reach, the map shows each crease that's counting down" {
+  set_time_limit(120s)
+  basin = basins.all[each(0..basins.all.size)]
+  var seen = Set.of([basin.start()])
+  var pending: List<(Pond, Game)> = [(basin.start(), Game(basin.plan))]
+  while pending.pop() is some((pond, game)) {
+    expect_countdowns(Attempt.new(pond), game)
+    for letter in "NESW.".bytes {
+      var next_pond = pond, next_game = game
+      if next_game.play(letter) is not none { continue }
+      _ = next_pond.play(moves.parse("{Char(letter)}")[0])
+      if seen.add(next_pond) { pending.push((next_pond, next_game)) }
+    }
   }
 }
