@@ -28,8 +28,9 @@
 - The beetle can stand on a floating flower's heart before any petal has opened, and rides along
   when its flower is shoved.
 - Where two flowers have folded petals that would open onto one square from the same side, the map
-  shows the younger flower's number, and a floating flower's before a dry one's. A petal that would
-  open beyond the rim has no label. A flower's card always has all of its numbers.
+  shows one number. It prefers a crease that's soaking, then a floating flower to a dry one, and then
+  the younger flower. A petal that would open beyond the rim has no label. A flower's card always has
+  all of its numbers.
 - The beetle refuses to walk into water, reeds or the rim, which takes no turn.
 - A restart or a change of basin can't be undone.
 - Nothing is saved, so best crossings last until the program ends, and every basin is open from the

@@ -8,6 +8,7 @@ pub type Part = heart(Char) | crease(Side, turns: Int, is_soaking: Bool)
 pub data Forecast { square: Square, tint: Tint, part: Part }
 
 // Covers each flower that the beetle could tip with its next step, and then each one afloat.
+// The creases that are soaking come last, so that their labels are drawn on top of the others.
 pub fn all(pond: Pond) -> List<Forecast> {
   var forecasts = List<Forecast>()
   for side in Side.all {
@@ -23,6 +24,7 @@ pub fn all(pond: Pond) -> List<Forecast> {
   }
 
   for flower in pond.water.flowers { forecasts += folded_creases(flower, is_wet: true) }
+  forecasts.sort_by(expected => expected.part is :crease(_, _, true))
   forecasts
 }
 

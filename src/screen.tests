@@ -147,18 +147,21 @@ fn Player.expect_dye(self, cells: Cells, spot: Spot) {
 
 data Label { turns: Text, style: Style }
 
-// Gives the label for each square and way. Where two flowers share one, it's the younger one's.
+// Gives the label for each square and way. Where two flowers share one, it's a soaking crease's,
+// or else the younger flower's.
 fn Player.labels(self) -> Map<(Spot, Spot), Label> {
   game = @game()
-  var labels = Map<(Spot, Spot), Label>()
+  var labels = Map<(Spot, Spot), Label>(), soaking = Set<(Spot, Spot)>()
   for sketch in previews(game) + game.model.sketches {
     dye = @dye(sketch.name)
     for index, (offset, turns) in sketch.folds {
       is_soaking = index == 0 and game.model.sketches.has(sketch)
-      style = if is_soaking { palette.soaking(dye) } else { dye.on(palette.shadow) }
-      labels[(plain.plus(sketch.heart, offset), way_to(offset).step)] = Label {
-        turns: "{turns}",
-        style,
+      place = (plain.plus(sketch.heart, offset), way_to(offset).step)
+      if is_soaking {
+        labels[place] = Label { turns: "{turns}", style: palette.soaking(dye) }
+        soaking.add(place)
+      } else if not soaking.has(place) {
+        labels[place] = Label { turns: "{turns}", style: dye.on(palette.shadow) }
       }
     }
   }
