@@ -19,6 +19,11 @@ pub spec fn Terrain.has_water(self, x: Int, y: Int) -> Bool {
 // Everything beyond the rows is rim.
 pub fn Terrain.at(self, square: Square) -> Ground {
   claim (result is :water) == @has_water(square.x, square.y)
+  claim if 0 <= square.y < @rows.size and 0 <= square.x < @rows[square.y].size {
+    result == @rows[square.y][square.x]
+  } else {
+    result is :rim
+  }
 
   row = @rows.get(square.y) else return :rim
   row.get(square.x) else :rim
