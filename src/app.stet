@@ -26,7 +26,7 @@ pub fn App.basin(self) -> Basin { basins.all[@basin_index] }
 pub fn App.play(edit self, move: Move) {
   // The player's move is one turn by the pond's rules, or else changes nothing in the basin.
   claim if (old @attempt.pond).allows(move) {
-    @attempt.pond.follows_move(old @attempt.pond, move)
+    @attempt.pond.follows_move(old @attempt.pond, move) and @attempt.goes_on_from(old @attempt)
   } else {
     @attempt == old @attempt
   }
@@ -40,6 +40,13 @@ pub fn App.play(edit self, move: Move) {
 }
 
 pub fn App.undo(edit self) {
+  // It takes back the last move and no other.
+  claim if (old @attempt).turns.is_empty() {
+    @attempt == old @attempt
+  } else {
+    (old @attempt).goes_on_from(@attempt)
+  }
+
   @attempt.undo()
   @notice = none
 }

@@ -9,10 +9,18 @@ pub type Attempt { pub readonly pond: Pond, pub readonly turns: List<Turn> }
 
 pub fn Attempt.new(take pond: Pond) -> Attempt { Attempt { pond, turns: [] } }
 
+// Says whether this has the turns of `earlier`, and then just one more, which began at its pond.
+pub spec fn Attempt.goes_on_from(self, earlier: Attempt) -> Bool {
+  last = @turns.last() else return false
+  last.before == earlier.pond and @turns == earlier.turns + [last]
+}
+
 pub fn Attempt.play(edit self, move: Move) {
   claim succeeds == (old @pond).allows(move)
   claim if succeeds {
-    @pond.follows_move(old @pond, move) and @turns.size == old @turns.size + 1
+    @pond.follows_move(old @pond, move)
+      and @turns.size == old @turns.size + 1
+      and @goes_on_from(old self)
   }
 
   claim if fails { self == old self }
