@@ -6,6 +6,11 @@
 - Can a petal push a row of flowers? Here it can't. A flower with another behind it has no room.
 - What does a petal do against a stone, a saucer, reeds or the rim? Here it waits, and never pushes
   its own flower away.
+- Should a restart be undoable? Here one press of r, or picking the current basin from the list,
+  throws the crossing away without asking, and u doesn't bring it back.
+- Should best crossings be saved? Here they're lost on quitting, which q does without asking.
+- Should the map show every crease's number? Here one that isn't soaking yet can be hidden by another
+  flower's, and one that points beyond the rim has no label. The cards show them all.
 
 ## Rules that must always hold
 1. A petal never opens before the petals folded on top of it.
@@ -28,11 +33,8 @@
 - The beetle can stand on a floating flower's heart before any petal has opened, and rides along
   when its flower is shoved.
 - Where two flowers have folded petals that would open onto one square from the same side, the map
-  shows one number. It prefers a crease that's soaking, then a floating flower to a dry one, and then
-  the younger flower. A petal that would open beyond the rim has no label. A flower's card always has
-  all of its numbers.
+  shows one number. It prefers a crease that's soaking, then a floating flower to a dry one, and
+  then the younger flower.
 - The beetle refuses to walk into water, reeds or the rim, which takes no turn.
-- A restart or a change of basin can't be undone.
-- Nothing is saved, so best crossings last until the program ends, and every basin is open from the
-  start.
+- A change of basin can't be undone, and every basin is open from the start.
 - In a window that's too small, only quitting works, so that no move is made unseen.

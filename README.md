@@ -66,6 +66,10 @@ Tests play every basin by its keys, along its shortest route and astray from it.
 compare the flowers, the beetle, the labels, the cards and the line of news with a plain model that
 shares no code with the game. Another test compares the rules with that model on random basins.
 
+One test visits every position that a player can reach, and checks that each soaking crease's number
+is on the map, unless it points beyond the rim. Others check that paper and text don't vanish into
+their backgrounds on a terminal with only 16 or 256 colors.
+
 Also only tested are reading a basin's plan, that thin paper lasts 9 turns and thick 20, that every
 basin can be crossed in its par and no faster, the hints, restarting, the scores and the dialogs.
 
