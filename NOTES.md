@@ -1,16 +1,7 @@
 # Notes
 
 ## Open questions about the spec
-- When does a crease start to soak? Here water only reaches the top one, so a crease's wet turns
-  begin on the turn after the crease above it opens.
-- Can a petal push a row of flowers? Here it can't. A flower with another behind it has no room.
-- What does a petal do against a stone, a saucer, reeds or the rim? Here it waits, and never pushes
-  its own flower away.
-- Should a restart be undoable? Here one press of r, or picking the current basin from the list,
-  throws the crossing away without asking, and u doesn't bring it back.
-- Should best crossings be saved? Here they're lost on quitting, which q does without asking.
-- Should the map show every crease's number? Here one that isn't soaking yet can be hidden by another
-  flower's, and one that points beyond the rim has no label. The cards show them all.
+None.
 
 ## Rules that must always hold
 1. A petal never opens before the petals folded on top of it.
@@ -21,11 +12,17 @@
    longer.
 5. The beetle only gets wet when the flower under it sinks.
 6. Every basin can be crossed, and any move can be taken back.
+7. Undoing a restart puts the crossing back exactly as it was, with all its turns.
+8. A saved best never gets worse and is never lost, and it's the length of a crossing that was really
+   made in that basin.
 
 ## Other rules
 - In a turn the beetle moves first. Then every flower soaks, each opens a crease if it can, oldest
   first, and last the waterlogged ones sink. So the beetle can step off on a flower's last turn, and
   a petal that's blocked by a sinking flower opens on the turn after.
+- Only the top crease soaks, so a crease's wet turns begin on the turn after the one above it opens.
+- A petal can't push a row of flowers. A flower with another behind it has no room.
+- Against a stone, a saucer, reeds or the rim, a petal waits, and never pushes its own flower away.
 - The turn that tips a flower is its first wet turn.
 - Thin paper floats for 9 wet turns and thick paper for 20, whether or not its petals have opened.
 - Tipping a flower puts the beetle on the saucer. It's refused unless both squares beyond are clear
@@ -35,6 +32,17 @@
 - Where two flowers have folded petals that would open onto one square from the same side, the map
   shows one number. It prefers a crease that's soaking, then a floating flower to a dry one, and
   then the younger flower.
+- The map may hide a number that isn't soaking, or one beyond the rim, since the cards show them all.
 - The beetle refuses to walk into water, reeds or the rim, which takes no turn.
-- A change of basin can't be undone, and every basin is open from the start.
+- Undo at turn 0 brings back the crossing that the last restart threw away, even if it had ended. Its
+  turns can then be undone one by one, and so can any restarts before it.
+- Picking the current basin from the list is a restart. At turn 0 a restart leaves nothing to undo.
+- The turn count, the score and the hints count only the turns since the restart.
+- A change of basin can't be undone, and forgets the restarts. Every basin is open from the start.
+- A new best is saved as the beetle reaches the leaf. Unfinished crossings aren't saved.
+- The game opens on the first basin that has no best, or on basin 1 if they all have one.
+- With the game open in two windows, neither loses a best that the other saved.
+- Having nothing saved is no error. If what's saved can't be read, or a best can't be saved, the game
+  says so and plays on with this sitting's bests. It never writes over what it couldn't read.
+- The game touches no files outside its `paper-lily` folder, and its tests never touch a player's own.
 - In a window that's too small, only quitting works, so that no move is made unseen.
