@@ -69,6 +69,21 @@ test "the line under the basin says what happened" {
   expect screen_after(keys).lines()[22].trim() == expected
 }
 
+// Returns the keys that pick a basin from the list, when the game is on the first.
+fn pick(number: Int) -> Text { "b" + "\x1b[B".repeat(number - 1) + "\r" }
+
+test "a busy turn's news leaves out a wait, and not the sinking" {
+  (basin, keys, expected) = each(
+    (
+      13,
+      "dddswdswdddddss",
+      "A waits for room to the west. C waits for room to the south. C sinks.",
+    ),
+    (8, "d dddsd w", "B shoves C north. A waits for room to the east. A sinks."),
+  )
+  expect screen_after(pick(basin) + keys).lines()[22].trim() == expected
+}
+
 test "a window that's too small says so, and no move is made unseen" {
   var game = Game { session: ui.Session.new(each((79, 24), (80, 23))) }
   expect game.press("dd").text().contains("Enlarge") and game.app == App.new()
