@@ -223,6 +223,12 @@ fn Player.expect_cards(self, cells: Cells) {
   }
 }
 
+fn warnings(game: Game) -> List<Text> {
+  underfoot = game.flower_on(game.model.rider) else return []
+  if underfoot.life == 1 { return ["Step off {underfoot.name} now!"] }
+  if underfoot.life <= 3 { ["{underfoot.name} sinks in {underfoot.life} turns."] } else { [] }
+}
+
 fn Player.expect_news(self, line: [Cell], refusal: Text?) {
   game = @game()
   if game.is_across() or game.is_dunked() {
@@ -232,17 +238,7 @@ fn Player.expect_news(self, line: [Cell], refusal: Text?) {
     return
   }
 
-  var sentences = List<Text>()
-  if game.flower_on(game.model.rider) is some(underfoot) and underfoot.life <= 3 {
-    sentences.push(
-      if underfoot.life == 1 {
-        "Step off {underfoot.name} now!"
-      } else {
-        "{underfoot.name} sinks in {underfoot.life} turns."
-      }
-    )
-  }
-
+  var sentences = warnings(game)
   expect line[1].style.bold == not sentences.is_empty()
   if refusal is some(reason) {
     sentences.push(reason)
@@ -311,4 +307,33 @@ test "in every position that a player can reach, the map shows each crease that'
       if seen.add(next_pond) { pending.push((next_pond, next_game)) }
     }
   }
+}
+
+// Plays every turn that can be played from here, and calls `check` after each that leaves the
+// crossing going on.
+fn each_turn(edit app: App, game: Game, edit seen: Set<Pond>, check: fn(App, Game)) {
+  for letter in "NESW.".bytes {
+    var next = game
+    if next.play(letter) is not none or next.is_across() or next.is_dunked() { continue }
+    app.play(moves.parse("{Char(letter)}")[0])
+    check(app, next)
+    if seen.add(app.attempt.pond) { each_turn(edit app, next, edit seen, check) }
+    app.undo()
+  }
+}
+
+// This knows nothing of what's left out to make room.
+test "on every turn that a player can play, the news gives each shove, sinking and warning" {
+  set_time_limit(120s)
+  var player = Player(each(0..basins.all.size)), seen = Set<Pond>(), heard = Set<List<Text>>()
+  each_turn(edit player.app, player.history[0], edit seen, (app, game) => {
+    // Most turns have the same to tell as an earlier one, and drawing them all would be slow.
+    if not heard.add(warnings(game) + game.model.news) { return }
+    var shown = copy app, session = ui.Session.new((80, 24))
+    frame =
+      session.render((edit provider) => with ui.View = edit provider { view.show(edit shown) })
+    line = frame.text().lines()[22]
+    vital = game.model.news.filter(told => told.contains("shoves") or told.contains("sinks"))
+    for sentence in warnings(game) + vital { expect line.contains(sentence) }
+  })
 }
