@@ -7,7 +7,8 @@ import ./water { Event }
 pub type Mood = calm | warning | success
 pub data News { text: Text, mood: Mood = :calm }
 
-pub fn latest(app: App) -> News {
+// `columns` is the room that there is on the line.
+pub fn latest(app: App, columns: Size) -> News {
   if app.notice is some(:hint(given)) { return News { text: advise(given) } }
   pond = app.attempt.pond
   match pond.outcome() {
@@ -20,17 +21,30 @@ pub fn latest(app: App) -> News {
   }
 
   danger = danger_underfoot(pond)
-  var sentences = List<Text>()
-  if danger is some(warning) { sentences.push(warning) }
-  if app.notice is some(:refused(refusal)) {
-    sentences.push(explain(refusal))
+  text = if app.notice is some(:refused(refusal)) {
+    after_warning(danger, [explain(refusal)])
   } else {
-    // A busy turn may not fit on the line, so shoves come first.
-    events = app.attempt.events().sorted_by(event => event is not :shoved(_, _, _))
-    sentences += events.map(event => describe(event))
+    report_turn(danger, app.attempt.events(), columns)
   }
 
-  News { text: sentences.join(" "), mood: if danger is none { :calm } else { :warning } }
+  News { text, mood: if danger is none { :calm } else { :warning } }
+}
+
+// Shoves come first. If the turn doesn't fit, waits are left out and then openings, from the end.
+fn report_turn(danger: Text?, events: [Event], columns: Size) -> Text {
+  var told = events.sorted_by(event => event is not :shoved(_, _, _))
+  loop {
+    text = after_warning(danger, told.map(event => describe(event)))
+    if text.char_count() <= columns { return text }
+    spare = told.find_last_where(event => event is :waited(_, _))
+      else told.find_last_where(event => event is :opened(_, _))
+      else return text
+    _ = told.remove(spare)
+  }
+}
+
+fn after_warning(danger: Text?, sentences: [Text]) -> Text {
+  (if danger is some(warning) { [warning] + sentences } else { sentences }).join(" ")
 }
 
 fn advise(given: Hint) -> Text {

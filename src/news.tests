@@ -1,3 +1,4 @@
+import ./grid { Square }
 import ./moves
 
 // A is tipped three turns before B, so it sinks first.
@@ -7,4 +8,26 @@ test "the warning is about the flower underfoot, and not about an older one" {
   (waits, warning) = each((3, none), (5, some("B sinks in 2 turns.")), (6, some("Step off B now!")))
   pond = moves.after(two_afloat, "EWSEE" + ".".repeat(waits))
   expect danger_underfoot(pond) == warning
+}
+
+test "as the line gets shorter, it loses waits from the end, then openings, and nothing else" {
+  events: List<Event> = [
+    :opened('A', :east),
+    :waited('B', :west),
+    :opened('C', :west),
+    :waited('D', :east),
+    :shoved('E', 'A', :east),
+    :sank('B', Square { x: 0, y: 0 }),
+  ]
+  lines = [
+    "A opens east. B waits for room to the west. C opens west. D waits for room to the east. ",
+    "A opens east. B waits for room to the west. C opens west. ",
+    "A opens east. C opens west. ",
+    "A opens east. ",
+    "",
+  ].map(middle => "Step off A now! E shoves A east. {middle}B sinks.")
+  index = each(0..lines.size)
+  size = lines[index].size
+  expect report_turn("Step off A now!", events, size) == lines[index]
+  expect report_turn("Step off A now!", events, size - 1) == lines[min(index + 1, 4)]
 }

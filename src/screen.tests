@@ -238,17 +238,28 @@ fn Player.expect_news(self, line: [Cell], refusal: Text?) {
     return
   }
 
+  expect line[1].style.bold == not warnings(game).is_empty()
+  expect text_of(line)
+    == if refusal is some(reason) {
+      (warnings(game) + [reason]).join(" ")
+    } else {
+      news_that_fits(game, 78)
+    }
+}
+
+fn news_that_fits(game: Game, room: Int) -> Text {
   var sentences = warnings(game)
-  expect line[1].style.bold == not sentences.is_empty()
-  if refusal is some(reason) {
-    sentences.push(reason)
-  } else {
-    sentences += game.model.news.filter(sentence => sentence.contains("shoves"))
-    sentences += game.model.news.filter(sentence => not sentence.contains("shoves"))
+  sentences += game.model.news.filter(sentence => sentence.contains("shoves"))
+  sentences += game.model.news.filter(sentence => not sentence.contains("shoves"))
+  for word in ["waits", "opens"] {
+    for index in reverse 0..sentences.size {
+      if sentences.join(" ").size > room and sentences[index].contains(word) {
+        _ = sentences.remove(index)
+      }
+    }
   }
 
-  whole = sentences.join(" ")
-  expect text_of(line) == if whole.size <= 78 { whole } else { "{whole[..77]}…" }
+  sentences.join(" ")
 }
 
 fn route_across(basin: Size) -> List<u8> {
@@ -322,18 +333,23 @@ fn each_turn(edit app: App, game: Game, edit seen: Set<Pond>, check: fn(App, Gam
   }
 }
 
-// This knows nothing of what's left out to make room.
 test "on every turn that a player can play, the news gives each shove, sinking and warning" {
   set_time_limit(120s)
   var player = Player(each(0..basins.all.size)), seen = Set<Pond>(), heard = Set<List<Text>>()
   each_turn(edit player.app, player.history[0], edit seen, (app, game) => {
     // Most turns have the same to tell as an earlier one, and drawing them all would be slow.
     if not heard.add(warnings(game) + game.model.news) { return }
-    var shown = copy app, session = ui.Session.new((80, 24))
-    frame =
-      session.render((edit provider) => with ui.View = edit provider { view.show(edit shown) })
-    line = frame.text().lines()[22]
     vital = game.model.news.filter(told => told.contains("shoves") or told.contains("sinks"))
-    for sentence in warnings(game) + vital { expect line.contains(sentence) }
+    for (columns, room) in [(80, 78), (81, 79), (120, 78)] {
+      line = news_line(app, columns)
+      for sentence in warnings(game) + vital { expect line.contains(sentence) }
+      expect line == news_that_fits(game, room)
+    }
   })
+}
+
+fn news_line(take app: App, columns: Int) -> Text {
+  var session = ui.Session.new((columns, 24))
+  frame = session.render((edit provider) => with ui.View = edit provider { view.show(edit app) })
+  frame.text().lines()[22].trim()
 }

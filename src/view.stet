@@ -95,14 +95,16 @@ fn show_basin(app: App) {
     })
   })
 
-  latest = news.latest(app)
-  ui.row(
-    height: :fixed(1),
-    padding: (1, 0),
-    style: news_style(latest.mood),
-    () => ui.label(latest.text),
-  )
+  show_news(app)
   show_keys()
+}
+
+// The line is a column longer in a window of odd width.
+fn show_news(app: App) {
+  ui.with_size(height: :fixed(1), (columns, _) => {
+    latest = news.latest(app, columns - 2)
+    ui.row(padding: (1, 0), style: news_style(latest.mood), () => ui.label(latest.text))
+  })
 }
 
 fn news_style(mood: news.Mood) -> Style {
