@@ -13,7 +13,7 @@ It needs a window of at least 80 by 24 with Unicode, and looks best in full colo
 |-|-|
 | Arrows, or w a s d | Walk one square |
 | Space | Wait a turn |
-| u or Backspace | Undo a turn |
+| u or Backspace | Undo a turn, or at turn 0 a restart |
 | r | Restart the basin |
 | h | Hint: the next move, or how many turns to undo |
 | Enter | Go on, once you're across |

@@ -11,6 +11,9 @@ pub type Dialog = basins(selected: Size) | rules
 pub type App {
   pub readonly basin_index: Size,
   pub readonly attempt: Attempt,
+  // The crossings that restarts have thrown away in this basin, oldest first. They're frozen since
+  // the App is copied at every key.
+  pub readonly discarded: List<Frozen<Attempt>> = [],
   // The fewest turns in which the player has crossed each basin, by its index.
   pub readonly best: Map<Size, Size> = Map(),
   pub readonly notice: Notice? = none,
@@ -31,6 +34,8 @@ pub fn App.play(edit self, move: Move) {
     @attempt == old @attempt
   }
 
+  claim @discarded == old @discarded
+
   @notice = none
   @attempt.play(move) catch refusal { @notice = :refused(refusal) }
   if @attempt.pond.outcome() is :crossed {
@@ -40,33 +45,69 @@ pub fn App.play(edit self, move: Move) {
 }
 
 pub fn App.undo(edit self) {
-  // It takes back the last move and no other.
-  claim if (old @attempt).turns.is_empty() {
-    @attempt == old @attempt
+  // It takes back the last move and no other, or at turn 0 the last restart.
+  claim if not (old @attempt).turns.is_empty() {
+    (old @attempt).goes_on_from(@attempt) and @discarded == old @discarded
+  } else if (old @discarded).last() is some(last) {
+    @attempt == last.value and @discarded + [last] == old @discarded
   } else {
-    (old @attempt).goes_on_from(@attempt)
+    @attempt == old @attempt and @discarded.is_empty()
   }
 
-  @attempt.undo()
+  if not @attempt.turns.is_empty() {
+    @attempt.undo()
+  } else if @discarded.pop() is some(last) {
+    @attempt = last.value
+  }
+
   @notice = none
 }
 
 pub fn App.ask_for_hint(edit self) {
-  claim @attempt == old @attempt
+  claim @attempt == old @attempt and @discarded == old @discarded
 
   if hint.for_attempt(@attempt) is some(found) { @notice = :hint(found) }
 }
 
+// Starting the current basin is a restart, which can be undone.
 pub fn App.start_basin(edit self, index: Size) {
   require index < basins.all.size
+  claim @basin_index == index and @attempt.turns.is_empty()
+  claim if index != old @basin_index {
+    @discarded.is_empty()
+  } else if (old @attempt).turns.is_empty() {
+    @discarded == old @discarded
+  } else {
+    @discarded == old @discarded + [Frozen.of(old @attempt)]
+  }
+
+  left = replace(edit @attempt, Attempt.new(basins.all[index].start()))
+  if index != @basin_index {
+    @discarded.clear()
+  } else if not left.turns.is_empty() {
+    @discarded.push(Frozen.of(left))
+  }
 
   @basin_index = index
-  @attempt = Attempt.new(@basin().start())
   @notice = none
   @dialog = none
 }
 
 pub fn App.restart(edit self) { @start_basin(@basin_index) }
+
+fn restart_and_undo(take app: App) -> App {
+  app.restart()
+  app.undo()
+  app
+}
+
+// Taking back a restart loses nothing: not a turn, and not an earlier restart.
+pub proof fn undo_restores_crossing(app: App) {
+  require not app.attempt.turns.is_empty()
+  claim if restart_and_undo(app) returns after {
+    after.attempt == app.attempt and after.discarded == app.discarded
+  }
+}
 
 pub fn App.list_basins(edit self) { @dialog = :basins(@basin_index) }
 

@@ -32,7 +32,7 @@ test "the arrows walk, and so do w, a, s and d" {
 test "Space waits, u and Backspace undo, and r restarts" {
   expect app_after("dd  ").attempt.turns.size == 4
   expect app_after(each("dd u", "dd \x7f")) == app_after("dd")
-  expect app_after("dd r") == App.new()
+  expect app_after("dd r").attempt == App.new().attempt and screen_after("dd r") == screen_after("")
 }
 
 fn screen_after(keys: Str) -> Text {
@@ -148,7 +148,69 @@ test "each basin in the list has its own par and score, and only par earns a sta
 test "a later basin is the one that's restarted, and that the list starts at" {
   third = "b\x1b[B\x1b[B\r"
   expect app_after(third).basin_index == 2 and screen_after(third).contains("Thick paper opens")
-  expect app_after(third + each("ddhr", "ddhb\r")) == app_after(third)
+  restart = third + each("ddhr", "ddhb\r")
+  expect app_after(restart).attempt == app_after(third).attempt
+  expect screen_after(restart) == screen_after(third)
+}
+
+// Presses u this many times, and returns the turn that's shown after each.
+fn Game.undo_times(edit self, count: Size) -> List<Int> {
+  List.filled_by(count, _ => {
+    heading = @press("u").text().lines()[0].words().list()
+    heading[heading.size - 4].to_int() else panic("the turn isn't shown")
+  })
+}
+
+test "undo brings back a restarted crossing, and a restart at turn 0 adds nothing to undo" {
+  var game = Game {}
+  expect game.press("dd  r").text().contains("Turn 0 ·")
+  screen = game.press("ru").text()
+  expect screen.contains("Turn 4 ·") and screen.contains("A  thin  sinks in 6")
+  expect screen.lines()[22].trim() == "A opens north."
+  expect game.undo_times(5) == [3, 2, 1, 0, 0] and game.app == App.new()
+}
+
+test "moves and restarts are undone in turn, the latest first" {
+  var game = Game {}
+  game.press("dd rdr  ")
+  expect game.undo_times(6) == [1, 0, 1, 0, 3, 2]
+}
+
+test "picking the current basin can be undone, but going to another forgets the restarts" {
+  var game = Game {}
+  expect game.press("dd b\r").text().contains("Turn 0 ·") and game.undo_times(1) == [3]
+  game.press(each("", "r") + "b\x1b[B\r")
+  expect game.undo_times(1) == [0] and game.app.basin_index == 1
+  game.press("b\x1b[A\r")
+  expect game.undo_times(1) == [0] and game.app == App.new()
+}
+
+test "a crossing that had ended comes back as it stood" {
+  keys = each("dd  ddddddd", "dd  ddd   ")
+  expect screen_after("{keys}ru") == screen_after(keys) and app_after("{keys}ru") == app_after(keys)
+}
+
+test "the score and the hints count only the turns since the restart" {
+  keys = each("h", "dd  ddd   h", "dd  ddddddd", "dd  dddddddb")
+  expect screen_after("dd r{keys}") == screen_after(keys)
+}
+
+test "undo always goes back to the screen before the last key that changed the turn" (
+  choices: List<u8>,
+) {
+  set_time_limit(120s)
+  var game = Game {}, screens: List<Text> = [screen_after("")]
+  for choice in choices {
+    key = ["d", "d", "a", " ", "r", "b\r", "u", "u"][Int(choice) % 8]
+    turns = game.app.attempt.turns.size
+    screen = game.press(key).text()
+    if key == "u" {
+      if screens.size > 1 { _ = screens.pop() }
+      expect screens.last() == screen
+    } else if game.app.attempt.turns.size != turns {
+      screens.push(screen)
+    }
+  }
 }
 
 test "? shows all of the rules, and q still quits" {
