@@ -1,0 +1,64 @@
+// The player's best crossings, and the file that keeps them between sittings.
+import io
+import json { Json }
+import settings
+import ./basins
+
+// The fewest turns in which the player has crossed each basin, by its index.
+pub type Bests = Map<Size, Size>
+
+data Saved { turns_by_basin: Bests }
+Saved is Json { is_saved = true }
+
+pub data Unreadable {}
+
+// How long a save waits for another window's, since the screen is frozen meanwhile.
+const patience = 3s
+
+pub fn load() -> Bests {
+  contents = io.read(file_in(folder())) catch io.Error { reason: :missing, .. } { return Map() }
+  decode(contents)
+}
+
+// Adds these to what's saved, and returns all that's saved then, with other windows' bests.
+pub fn save(ours: Bests) -> Bests {
+  var kept: Bests = Map()
+  place = folder()
+
+  // A signal that ends the game doesn't stop a save that has begun.
+  as_cleanup(() => {
+    io.make_folders(place)
+    io.update(file_in(place), wait: patience, had => {
+      contents = add_to_file(had, ours)
+      kept = decode(contents)
+      contents
+    })
+  })
+
+  kept
+}
+
+fn folder() -> Path {
+  settings.path("XDG_DATA_HOME/paper-lily")
+    else settings.path("HOME/.local/share/paper-lily")
+    else fail settings.invalid("HOME", "it isn't set")
+}
+
+fn file_in(place: Path) -> Path { "{place}/bests.json" }
+
+// A score that no crossing could have made means that the file is damaged.
+fn decode(contents: [u8]) -> Bests {
+  saved = json.decode_saved<Saved>(contents) catch _ { fail Unreadable {} }
+  is_possible = saved.turns_by_basin.all(
+    (index, turns) => index < basins.all.size and turns >= basins.all[index].par
+  )
+  if not is_possible { fail Unreadable {} }
+  saved.turns_by_basin
+}
+
+// Returns what the file should hold, given what it holds now.
+fn add_to_file(had: [u8]?, ours: Bests) -> List<u8> {
+  var kept = if had is some(contents) { decode(contents) } else { Map() }
+  for index, turns in ours { kept[index] = min(turns, kept.get(index) else turns) }
+  json.encode(Saved { turns_by_basin: kept }).into_bytes()
+}

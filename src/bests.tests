@@ -1,0 +1,96 @@
+import sim
+import system { FakeDisk, FakeEnv }
+import tasks
+
+with Env = FakeEnv { vars: Map.of_pairs([("HOME", "/home/ada")]) },
+  Fs, Disk, FileInfo, FileControl = FakeDisk.new()
+
+const file = "/home/ada/.local/share/paper-lily/bests.json"
+
+test "with nothing saved there are no bests, and looking makes no folder" {
+  expect load().is_empty() and Fs.changes_tried == 0
+}
+
+test "the bests are under XDG_DATA_HOME, or under the home folder if that's unset or empty" {
+  (data_home, path) =
+    each<(Text?, Text)>((none, file), (some(""), file), (some("/d"), "/d/paper-lily/bests.json"))
+  if data_home is some(value) { Env.vars["XDG_DATA_HOME"] = value }
+  _ = save(Map.of_pairs([(0, 11)]))
+  expect Fs.files.keys() == [path] and load() == Map.of_pairs([(0, 11)])
+}
+
+test "with no home at all, nothing is read or written" {
+  Env.vars.clear()
+  expect load() fails settings.Invalid { .. }
+  expect save(Map.of_pairs([(0, 11)])) fails settings.Invalid { .. }
+  expect Fs.changes_tried == 0
+}
+
+test "a file that today's game wrote can be read" {
+  Fs.write_file(file, `{"turns_by_basin":[[0,13],[14,25]]}`)
+  expect load() == Map.of_pairs([(0, 13), (14, 25)])
+}
+
+test "each basin keeps the fewest turns that were ever saved for it" (saves: List<(u8, u8)>) {
+  var scores = List<(Size, Size)>()
+  for (basin, extra) in saves {
+    index = Int(basin) % basins.all.size
+    scores.push((index, basins.all[index].par + extra))
+    kept = save(Map.of_pairs(scores.last_items(1)))
+    expect kept == load()
+    for other in 0..basins.all.size {
+      expect kept.get(other) == scores.filter(score => score.0 == other).map(score => score.1).min()
+    }
+  }
+}
+
+test "what can't be read is never written over" {
+  contents = each(
+    "rubbish",
+    "",
+    "\{}",
+    `{"turns_by_basin":[[0,11]`,
+    `{"turns_by_basin":[[0,10]]}`,
+    `{"turns_by_basin":[[0,-11]]}`,
+    `{"turns_by_basin":[[15,30]]}`,
+    `{"turns_by_basin":[[0,11],[0,13]]}`,
+    `{"turns_by_basin":[[0,11]],"from_a_later_game":1}`,
+  )
+  Fs.write_file(file, contents)
+  expect load() fails Unreadable {}
+  expect save(Map.of_pairs([(1, 19)])) fails Unreadable {}
+  expect Fs.files.get(file) == contents.bytes
+}
+
+test "a file that's denied isn't taken for a missing one" {
+  _ = save(Map.of_pairs([(0, 11)]))
+  Fs.denied = [file]
+  expect load() fails io.Error { reason: :denied, .. }
+  expect save(Map.of_pairs([(1, 19)])) fails io.Error { reason: :denied, .. }
+  Fs.denied = []
+  expect load() == Map.of_pairs([(0, 11)])
+}
+
+test "a power cut at any point of a save keeps the old bests, and the new one if it was saved" {
+  _ = save(Map.of_pairs([(0, 11)]))
+  Disk.power_loss_after = each(0..16)
+  is_saved = save(Map.of_pairs([(1, 19)])).has(1) catch _ { false }
+  Disk.restart(each(0..10))
+  expect load() == Map.of_pairs([(0, 11), (1, 19)])
+    or (not is_saved and load() == Map.of_pairs([(0, 11)]))
+}
+
+test "windows that save at once lose nothing that they saved, whatever fails" {
+  scores: List<(Size, Size)> = [(0, 11), (0, 13), (7, 11), (1, 19)]
+  var saved = List<Bool>()
+  simulate(() => {
+    saved = tasks.map(scores, score => save(Map.of_pairs([score])).has(score.0) catch _ { false })
+  })
+
+  kept = load()
+  for at, (index, turns) in scores {
+    if saved[at] { expect kept.get(index) is some(best) and best <= turns }
+  }
+
+  for index, turns in kept { expect scores.has((index, turns)) }
+}
