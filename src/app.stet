@@ -1,11 +1,12 @@
 // The state of the whole game, and what the player can do to it. It knows nothing of the screen.
 import ./attempt { Attempt }
 import ./basins { Basin }
+import ./bests { Bests }
 import ./hint { Hint }
 import ./pond { Move, Refusal }
 
-// The answer to the player's last key, if that didn't change the pond.
-pub type Notice = refused(Refusal) | hint(Hint)
+// The answer to the player's last key, if that didn't change the pond, or trouble at the start.
+pub type Notice = refused(Refusal) | hint(Hint) | unreadable_bests
 pub type Dialog = basins(selected: Size) | rules
 
 pub type App {
@@ -14,8 +15,9 @@ pub type App {
   // The crossings that restarts have thrown away in this basin, oldest first. They're frozen since
   // the App is copied at every key.
   pub readonly discarded: List<Frozen<Attempt>> = [],
-  // The fewest turns in which the player has crossed each basin, by its index.
-  pub readonly best: Map<Size, Size> = Map(),
+  pub readonly best: Bests = Map(),
+  // What the file held when it was last read or written. It's behind `best` if a save has failed.
+  saved: Bests = Map(),
   pub readonly notice: Notice? = none,
   pub dialog: Dialog? = none,
 }
@@ -24,9 +26,24 @@ pub fn App.new() -> App {
   App { basin_index: 0, attempt: Attempt.new(basins.all[0].start()) }
 }
 
+// Begins a sitting with the saved bests, on the first basin that has none.
+pub fn App.resume() -> App {
+  best = bests.load() catch _ { return App { ..App.new(), notice: :unreadable_bests } }
+  var app = App { ..App.new(), best, saved: best }
+  for index in 0..basins.all.size {
+    if not best.has(index) {
+      app.start_basin(index)
+      break
+    }
+  }
+
+  app
+}
+
 pub fn App.basin(self) -> Basin { basins.all[@basin_index] }
 
-pub fn App.play(edit self, move: Move) {
+// Returns true if this move reached the leaf.
+pub fn App.play(edit self, move: Move) -> ignorable Bool {
   // The player's move is one turn by the pond's rules, or else changes nothing in the basin.
   claim if (old @attempt.pond).allows(move) {
     @attempt.pond.follows_move(old @attempt.pond, move) and @attempt.goes_on_from(old @attempt)
@@ -37,12 +54,25 @@ pub fn App.play(edit self, move: Move) {
   claim @discarded == old @discarded
 
   @notice = none
-  @attempt.play(move) catch refusal { @notice = :refused(refusal) }
-  if @attempt.pond.outcome() is :crossed {
-    turns = @attempt.turns.size
-    @best[@basin_index] = min(turns, @best.get(@basin_index) else turns)
+  @attempt.play(move) catch refusal {
+    @notice = :refused(refusal)
+    return false
   }
+
+  if @attempt.pond.outcome() is not :crossed { return false }
+  turns = @attempt.turns.size
+  @best[@basin_index] = min(turns, @best.get(@basin_index) else turns)
+  true
 }
+
+// If this fails, `is_best_saved` says so, and the next save tries those bests again.
+pub fn App.save_bests(edit self) {
+  if @best == @saved { return }
+  @saved = bests.save(@best) catch _ { return }
+  @best = @saved
+}
+
+pub fn App.is_best_saved(self) -> Bool { @saved.get(@basin_index) == @best.get(@basin_index) }
 
 pub fn App.undo(edit self) {
   // It takes back the last move and no other, or at turn 0 the last restart.

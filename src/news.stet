@@ -10,9 +10,16 @@ pub data News { text: Text, mood: Mood = :calm }
 // `columns` is the room that there is on the line.
 pub fn latest(app: App, columns: Size) -> News {
   if app.notice is some(:hint(given)) { return News { text: advise(given) } }
+  if app.notice is some(:unreadable_bests) {
+    return News {
+      text: "Couldn't read the saved bests, so they're left as they are.",
+      mood: :warning,
+    }
+  }
+
   pond = app.attempt.pond
   match pond.outcome() {
-    :crossed => return News { text: praise(app), mood: :success }
+    :crossed => return praise(app)
     :dunked => return News {
       text: "Splash! Press u to take that back, or r to start again.",
       mood: :warning,
@@ -58,12 +65,19 @@ fn advise(given: Hint) -> Text {
   }
 }
 
-fn praise(app: App) -> Text {
+fn praise(app: App) -> News {
   turns = app.attempt.turns.size
   par = app.basin().par
-  rating = if turns == par { "That can't be beaten." } else { "It can be done in {par}." }
+  (remark, mood) = if not app.is_best_saved() {
+    ("Your best wasn't saved.", Mood.warning)
+  } else if turns == par {
+    ("That can't be beaten.", Mood.success)
+  } else {
+    ("It can be done in {par}.", Mood.success)
+  }
+
   next = if app.is_on_last_basin() { "your scores" } else { "the next basin" }
-  "Across in {turns} turns! {rating} Press Enter for {next}."
+  News { text: "Across in {turns} turns! {remark} Press Enter for {next}.", mood }
 }
 
 fn danger_underfoot(pond: Pond) -> Text? {

@@ -1,6 +1,7 @@
 // Plays each basin by its keys, and after every key reads the screen back and compares it with the
 // plain model.
 import random
+import system { FakeDisk, FakeEnv }
 import extra/term_ui as ui
 import extra/tui { Frame, Style }
 import ./app { App }
@@ -13,6 +14,10 @@ import ./plain { Game, Sketch, Spot }
 import ./pond { Pond }
 import ./solver
 import ./view
+
+// The bests are saved on a disk in memory.
+with Env = FakeEnv { vars: Map.of_pairs([("HOME", "/home/ada")]) },
+  Fs, Disk, FileInfo, FileControl = FakeDisk.new()
 
 data Cell { char: Char, style: Style }
 type Cells = List<List<Cell>>

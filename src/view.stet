@@ -9,6 +9,7 @@ import ./grid { Side }
 import ./news
 import ./palette
 import ./picture
+import ./pond { Move }
 
 const screen_columns = 80
 const screen_rows = 24
@@ -58,17 +59,22 @@ pub fn show(edit app: App) {
 fn handle_keys(edit app: App) {
   for side in Side.all {
     for key in walking_keys(side) {
-      if ui.is_pressed(key) { app.play(:walk(side)) }
+      if ui.is_pressed(key) { play(edit app, :walk(side)) }
     }
   }
 
-  if ui.is_pressed(:char(' ')) { app.play(:wait) }
+  if ui.is_pressed(:char(' ')) { play(edit app, :wait) }
   if ui.is_pressed(:char('u')) or ui.is_pressed(:backspace) { app.undo() }
   if ui.is_pressed(:char('r')) { app.restart() }
   if ui.is_pressed(:char('h')) { app.ask_for_hint() }
   if ui.is_pressed(:char('b')) { app.list_basins() }
   if ui.is_pressed(:char('?')) { app.dialog = :rules }
   if ui.is_pressed(:enter) { app.go_on() }
+}
+
+fn play(edit app: App, move: Move) {
+  is_across = app.play(move)
+  if is_across { app.save_bests() }
 }
 
 fn show_basin(app: App) {

@@ -1,6 +1,12 @@
+import system { FakeDisk, FakeEnv }
 import extra/tui { Frame }
+import ./bests
 import ./grid { Square }
 import ./solver
+
+// The bests are saved on a disk in memory.
+with Env = FakeEnv { vars: Map.of_pairs([("HOME", "/home/ada")]) },
+  Fs, Disk, FileInfo, FileControl = FakeDisk.new()
 
 type Game { app: App = App.new(), session: ui.Session = ui.Session.new((80, 24)) }
 
@@ -259,4 +265,40 @@ test "whatever keys are pressed, the beetle is somewhere it could be" (
     expect pond.water.terrain.at(pond.beetle) is not :reeds | :rim
     expect pond.dry.all(flower => flower.saucer != pond.beetle)
   }
+}
+
+test "a sitting opens on the first basin that has no best, or on the first if they all have one" {
+  (lacking, opened) = each<(List<Int>, Int)>(([0], 0), ([3, 9], 3), ([14], 14), ([], 0))
+  for index, basin in basins.all {
+    if not lacking.has(index) { _ = bests.save(Map.of_pairs([(index, basin.par)])) }
+  }
+
+  var game = Game { app: App.resume() }
+  expect game.app.basin_index == opened and game.app.attempt.pond == basins.all[opened].start()
+  expect game.press("u").text().lines()[22].is_blank() and game.app == App.resume()
+}
+
+test "only a new best touches the disk" {
+  var game = Game {}
+  game.press("dd  ddd   rdd  dddddd")
+  expect Fs.changes_tried == 0
+  game.press("d")
+  expect bests.load() == Map.of_pairs([(0, 11)])
+  changes = Fs.changes_tried
+  game.press("dudr  dd  dddddddru")
+  expect Fs.changes_tried == changes and game.app.best == bests.load()
+}
+
+test "a best that can't be saved is kept for the sitting, and saved with the next crossing" {
+  warning = "Across in 11 turns! Your best wasn't saved. Press Enter for the next basin."
+  var game = Game {}
+  Fs.free_bytes = 0
+  expect game.press("dd  ddddddd").text().lines()[22].trim() == warning
+
+  // A key that's held down a moment too long doesn't wipe the warning away.
+  expect game.press("dd").text().lines()[22].trim() == warning
+  expect game.press("b").text().contains("best 11 ★") and bests.load().is_empty()
+  Fs.free_bytes = 1_000_000
+  expect game.press("\r  dd  ddddddd").text().contains("Across in 13 turns! It can be done in 11.")
+  expect bests.load() == Map.of_pairs([(0, 11)])
 }

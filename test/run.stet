@@ -15,7 +15,8 @@ fn wait_for(terminal: net.Conn, edit screen: tui.Pane, text: Str) {
   }
 }
 
-fn main() {
+// Starts the game, waits for it to show `opening`, types `keys`, waits for `outcome` and quits.
+fn play(opening: Str, keys: Str, outcome: Str) {
   program = settings.program("PROGRAM") else panic("PROGRAM isn't set")
   options = exec.Start {
     input: :terminal,
@@ -23,17 +24,24 @@ fn main() {
     rows: 24,
     columns: 80,
     input_permit: exec.any_input(),
+    // A script starts in an empty folder, so this keeps the game away from a player's own bests.
+    settings: [exec.EnvVar { name: "XDG_DATA_HOME", value: "data" }],
   }
 
   :started(child) = exec.start(program, options) else panic("it didn't start")
   terminal = Exec.stream(child, :input) else panic("it has no terminal")
   var screen = tui.Pane.new(80, 24, 0)
-  wait_for(terminal, edit screen, "◂A▸")
-  terminal.add("dd  ddddddd".bytes)
-  wait_for(terminal, edit screen, "Across in 11 turns")
+  wait_for(terminal, edit screen, opening)
+  terminal.add(keys.bytes)
+  wait_for(terminal, edit screen, outcome)
   terminal.add("q".bytes)
 
   // Read to the end, since it can't end while the terminal's buffer is full.
   while tasks.limit_waits(10s, () => terminal.next()) is not none {}
   if not exec.wait_for_end(child) is :exited(0) { panic("it didn't end cleanly") }
+}
+
+fn main() {
+  play("◂A▸", "dd  ddddddd", "Across in 11 turns! That can't be beaten.")
+  play("2. Which Way?", "b", "1 of 15 crossed")
 }
