@@ -28,7 +28,7 @@ fn run_on_screen(edit app: App) -> ui.Ending {
   ending
 }
 
-fn main() -> u8 {
+pub fn main() -> u8 {
   _ = cli.read<Options>("paper-lily") catch e { return cli.report(e) }
   var app = App.resume()
   ending = run_on_screen(edit app) catch e {

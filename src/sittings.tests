@@ -1,0 +1,102 @@
+// Runs whole sittings of the real main, as processes that share a simulated disk.
+import extra/tui
+import server/scenarios { HostProcess, becomes_true, read_file, start_command, write_file }
+import ./main
+
+fn at_home(story: fn()) {
+  scenarios.run(main.main, autostart: false, settings: ["HOME=/home/ada"], story)
+}
+
+const bests_file = "/home/ada/.local/share/paper-lily/bests.json"
+
+fn screen_of(game: HostProcess) -> Text {
+  var pane = tui.Pane.new(80, 24, 0)
+  _ = pane.push(game.terminal_output().bytes)
+  pane.frame(0).text()
+}
+
+// Types the keys, and waits for the screen to show the text.
+fn press(game: HostProcess, keys: Str, expected: Str) {
+  game.type_text(keys)
+  _ = becomes_true(10s, () => screen_of(game).contains(expected))
+  expect screen_of(game).contains(expected)
+}
+
+fn open_on(basin: Str) -> HostProcess {
+  game = start_command("", has_terminal: true)
+  press(game, "", "Paper Lily Crossing · {basin}")
+  game
+}
+
+fn quit(game: HostProcess) {
+  game.type_text("q")
+  expect game.wait_for_exit(10s) == 0
+}
+
+test "a best outlives the sitting, however that ends" with scenarios {
+  ending = each("q", "\x03", "hangup", "kill")
+  at_home(() => {
+    first = open_on("1. First Fold")
+    expect screen_of(first).lines()[22].is_blank()
+    press(first, "dd rdd  ddddddd", "Across in 11 turns! That can't be beaten.")
+    match ending {
+      "hangup" => first.signal(:hup)
+      "kill" => first.signal(:kill)
+      else => first.type_text(ending)
+    }
+
+    expect first.wait_for_exit(10s) is not none
+    second = open_on("2. Which Way?")
+    press(second, "b", "1 of 15 crossed")
+    expect screen_of(second).contains("First Fold        par 11  best 11 ★")
+  })
+}
+
+test "a best is saved even if the game is quit in the same breath" with scenarios {
+  ending = each("q", "\x03", "r\x03", "\rq")
+  at_home(() => {
+    first = open_on("1. First Fold")
+    first.type_text("dd  ddddddd{ending}")
+    expect first.wait_for_exit(10s) is not none
+    press(open_on("2. Which Way?"), "b", "best 11 ★")
+  })
+}
+
+test "two windows keep each other's bests, whether they take turns or cross at once"
+    with scenarios {
+  is_at_once = each(false, true)
+  at_home(() => {
+    first = open_on("1. First Fold")
+    second = open_on("1. First Fold")
+    simulate(only: [], () => {
+      press(first, "dd  ddddddd", if is_at_once { "" } else { "Across in 11 turns!" })
+      press(second, "  dd  ddddddd", "Across in 13 turns! It can be done in 11.")
+      press(first, "", "Across in 11 turns! That can't be beaten.")
+    })
+
+    press(second, "b" + "\x1b[B".repeat(7) + "\rddddsdwdddd", "Across in 11 turns!")
+    quit(first)
+    quit(second)
+    third = open_on("2. Which Way?")
+    press(third, "b", "2 of 15 crossed")
+    expect screen_of(third).contains("First Fold        par 11  best 11 ★")
+    expect screen_of(third).contains("Stepping Out      par 11  best 11 ★")
+  })
+}
+
+test "the game says when it can't read the bests, plays on, and leaves the file alone"
+    with scenarios {
+  at_home(() => {
+    first = open_on("1. First Fold")
+    press(first, "dd  ddddddd", "Across in 11 turns!")
+    quit(first)
+    expect read_file(bests_file) is not none
+    write_file(bests_file, "rubbish")
+    second = open_on("1. First Fold")
+    press(second, "", "Couldn't read the saved bests")
+    press(second, "dd  ddddddd", "Across in 11 turns! Your best wasn't saved.")
+    press(second, "b", "best 11 ★")
+    quit(second)
+    expect read_file(bests_file) == "rubbish"
+  })
+}
