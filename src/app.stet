@@ -53,6 +53,15 @@ pub fn App.play(edit self, move: Move) -> ignorable Bool {
 
   claim @discarded == old @discarded
 
+  // A best changes only as the beetle reaches the leaf: this basin's, to this crossing's length.
+  claim result == ((old @attempt.pond).allows(move) and @attempt.pond.outcome() is :crossed)
+  claim every index: Size {
+    was = (old @best).get(index)
+    is_new_best =
+      result and index == @basin_index and not (was is some(turns) and turns <= @attempt.turns.size)
+    @best.get(index) == if is_new_best { some(@attempt.turns.size) } else { was }
+  }
+
   @notice = none
   @attempt.play(move) catch refusal {
     @notice = :refused(refusal)
@@ -67,6 +76,8 @@ pub fn App.play(edit self, move: Move) -> ignorable Bool {
 
 // If this fails, `is_best_saved` says so, and the next save tries those bests again.
 pub fn App.save_bests(edit self) {
+  claim @attempt == old @attempt and @discarded == old @discarded
+
   if @best == @saved { return }
   @saved = bests.save(@best) catch _ { return }
   @best = @saved

@@ -47,8 +47,8 @@ fn folder() -> Path {
 fn file_in(place: Path) -> Path { "{place}/bests.json" }
 
 // A score that no crossing could have made means that the file is damaged.
-fn decode(contents: [u8]) -> Bests {
-  saved = json.decode_saved<Saved>(contents) catch _ { fail Unreadable {} }
+fn decode(contents: [u8]?) -> Bests {
+  saved = json.decode_saved<Saved>(contents else return Map()) catch _ { fail Unreadable {} }
   is_possible = saved.turns_by_basin.all(
     (index, turns) => index < basins.all.size and turns >= basins.all[index].par
   )
@@ -56,9 +56,38 @@ fn decode(contents: [u8]) -> Bests {
   saved.turns_by_basin
 }
 
+spec fn better(a: Size?, b: Size?) -> Size? {
+  if a is some(x) and b is some(y) { min(x, y) } else { a else b }
+}
+
 // Returns what the file should hold, given what it holds now.
 fn add_to_file(had: [u8]?, ours: Bests) -> List<u8> {
-  var kept = if had is some(contents) { decode(contents) } else { Map() }
-  for index, turns in ours { kept[index] = min(turns, kept.get(index) else turns) }
-  json.encode(Saved { turns_by_basin: kept }).into_bytes()
+  // What can't be read is never written over.
+  claim succeeds == (decode(had) returns _)
+
+  // Each basin gets the better of its saved best and ours, so no saved best is lost or gets worse.
+  claim if succeeds and decode(had) returns was and decode(result) returns now {
+    every index: Size { now.get(index) == better(was.get(index), ours.get(index)) }
+      and every index, turns in was { now.get(index) is some(best) and best <= turns }
+  }
+
+  json.encode(Saved { turns_by_basin: merge(decode(had), ours) }).into_bytes()
+}
+
+fn merge(theirs: Bests, ours: Bests) -> Bests {
+  claim every index: Size {
+    result.get(index) == better(theirs.get(index), ours.get(index))
+  }
+
+  var kept = theirs
+  for index, turns in ours {
+    invariant every other: Size {
+      kept.get(other)
+        == better(theirs.get(other), if _rest.has(other) { none } else { ours.get(other) })
+    }
+
+    kept[index] = min(turns, kept.get(index) else turns)
+  }
+
+  kept
 }

@@ -7,7 +7,11 @@ import screen_io { ScreenIo }
 import terminal
 import extra/term_ui as ui
 import ./app { App }
+import ./bests
 import ./view
+
+// Nothing else writes a file, so nothing else can lose a best.
+claim never uses files except [files.read, bests.save]
 
 // Walk a beetle across a basin of paper flowers, which unfold once they're wet.
 data Options is cli.Cli {}
