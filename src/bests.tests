@@ -94,3 +94,15 @@ test "windows that save at once lose nothing that they saved, whatever fails" {
 
   for index, turns in kept { expect scores.has((index, turns)) }
 }
+
+// A signal cancels the task that the game runs in.
+test "a save is finished even if its task has been canceled" {
+  tasks.cancel_when(
+    () => {
+      expect tasks.sleep(1m) == :canceled
+      _ = save(Map.of_pairs([(0, 11)]))
+    },
+    () => {},
+  )
+  expect load() == Map.of_pairs([(0, 11)])
+}
