@@ -12,12 +12,16 @@ Saved is Json { is_saved = true }
 
 pub data Unreadable {}
 
+const file_name = "bests.json"
+
 // How long a save waits for another window's, since the screen is frozen meanwhile.
 const patience = 3s
 
 pub fn load() -> Bests {
-  contents = io.read(file_in(folder())) catch io.Error { reason: :missing, .. } { return Map() }
-  decode(contents)
+  // Unlike `io.read`, a Folder doesn't wait forever on a named pipe.
+  decode(io.Folder.open_to_read(folder()).read(file_name)) catch io.Error { reason: :missing, .. } {
+    Map()
+  }
 }
 
 // Adds these to what's saved, and returns all that's saved then, with other windows' bests.
@@ -28,7 +32,7 @@ pub fn save(ours: Bests) -> Bests {
   // A signal that ends the game doesn't stop a save that has begun.
   as_cleanup(() => {
     io.make_folders(place)
-    io.update(file_in(place), wait: patience, had => {
+    io.update("{place}/{file_name}", wait: patience, had => {
       contents = add_to_file(had, ours)
       kept = decode(contents)
       contents
@@ -43,8 +47,6 @@ fn folder() -> Path {
     else settings.path("HOME/.local/share/paper-lily")
     else fail settings.invalid("HOME", "it isn't set")
 }
-
-fn file_in(place: Path) -> Path { "{place}/bests.json" }
 
 // A score that no crossing could have made means that the file is damaged.
 fn decode(contents: [u8]?) -> Bests {

@@ -2,6 +2,8 @@
 //
 // Keep this to starting, a key or two and quitting. Test whole screens with a ui.Session.
 import exec
+import file_details
+import io
 import net
 import settings
 import tasks
@@ -44,4 +46,9 @@ fn play(opening: Str, keys: Str, outcome: Str) {
 fn main() {
   play("◂A▸", "dd  ddddddd", "Across in 11 turns! That can't be beaten.")
   play("2. Which Way?", "b", "1 of 15 crossed")
+
+  // A named pipe in the file's place mustn't hang the game.
+  io.remove("data/paper-lily/bests.json")
+  file_details.make_pipe("data/paper-lily/bests.json", 0x180)
+  play("Couldn't read the saved bests", "dd  ddddddd", "Your best wasn't saved.")
 }
