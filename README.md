@@ -34,9 +34,18 @@ crease at 0 is waiting for room. Par is the fewest turns that a basin can be cro
 
 To cross the first basin, press → twice, Space twice, and → seven times.
 
+## Your best crossings
+A new best is saved as the beetle reaches the leaf, and the game opens on the first basin that has
+none. They're in `$XDG_DATA_HOME/paper-lily/bests.json`, or in
+`~/.local/share/paper-lily/bests.json` if that variable is unset or empty. To start afresh, quit the
+game in every window, and delete the `paper-lily` folder.
+
+If the game says that it couldn't read the saved bests, it leaves the file alone, and saves nothing
+until you mend or delete it.
+
 ## What's proved
 These hold for any basin and any flowers, on every turn that doesn't overflow a number. The proofs
-begin at the move that the game is given, and end at the state of the pond.
+begin at the move that the game is given, and end at the state of the pond, or at the bytes to save.
 
 **The beetle's move**
 - Until the crossing is over, the beetle can wait, or walk onto a stone, a saucer, the leaf or paper.
@@ -60,6 +69,16 @@ begin at the move that the game is given, and end at the state of the pond.
 - A flower floats for just as many turns as its paper lasts. Thick paper lasts longer than thin, and
   each of its creases takes longer.
 
+**Restarts and bests**
+- Undo takes back the moves since a restart first. At turn 0 it brings back the crossing that the last
+  restart threw away, exactly as it was, with all its turns and the restarts before it.
+- A restart at turn 0 adds nothing to undo, and going to another basin forgets the restarts.
+- A move changes a best only by reaching the leaf, in a basin that had no best or a longer one. That
+  basin's best is then the number of turns in this crossing.
+- What a save works out for the file gives each basin the better of the file's best and this
+  sitting's, so none is lost or gets worse. If the file can't be read, the save fails. No other code
+  writes a file.
+
 ## What's only tested or checked
 Nothing about the screen or the keys is proved, including that a crease's number is the one drawn.
 Tests play every basin by its keys, along its shortest route and astray from it. After each key they
@@ -67,11 +86,17 @@ compare the flowers, the beetle, the labels, the cards and the line of news with
 shares no code with the game. Another test compares the rules with that model on random basins.
 
 One test visits every position that a player can reach, and checks that each soaking crease's number
-is on the map, unless it points beyond the rim. Others check that paper and text don't vanish into
-their backgrounds on a terminal with only 16 or 256 colors.
+is on the map, unless it points beyond the rim. Another plays every turn that leaves a crossing
+going on, and checks that the news gives each shove, each sinking and any warning. Others check that
+paper and text don't vanish into their backgrounds on a terminal with only 16 or 256 colors.
 
 Also only tested are reading a basin's plan, that thin paper lasts 9 turns and thick 20, that every
-basin can be crossed in its par and no faster, the hints, restarting, the scores and the dialogs.
+basin can be crossed in its par and no faster, the hints, that a restart lays the basin out afresh,
+and the dialogs.
+
+So is the rest of saving: when it happens, reading and writing the file, telling a damaged one, and
+which basin the game opens on. Those tests use a simulated disk, with power cuts, failures and several
+windows saving at once. Every save checks that what it's about to write can be read back.
 
 That a thick crease takes 3 to 5 turns, a thin one 1 or 2, and a petal has no gaps or repeats, is
 checked as each basin is loaded. The proofs rely on that check.
