@@ -51,7 +51,7 @@ pub fn App.play(edit self, move: Move) -> ignorable Bool {
     @attempt == old @attempt
   }
 
-  claim @discarded == old @discarded
+  claim @basin_index == old @basin_index and @discarded == old @discarded
 
   // A best changes only as the beetle reaches the leaf: this basin's, to this crossing's length.
   claim result == ((old @attempt.pond).allows(move) and @attempt.pond.outcome() is :crossed)

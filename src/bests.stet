@@ -82,14 +82,6 @@ fn merge(theirs: Bests, ours: Bests) -> Bests {
   }
 
   var kept = theirs
-  for index, turns in ours {
-    invariant every other: Size {
-      kept.get(other)
-        == better(theirs.get(other), if _rest.has(other) { none } else { ours.get(other) })
-    }
-
-    kept[index] = min(turns, kept.get(index) else turns)
-  }
-
+  for index, turns in ours { kept[index] = min(turns, kept.get(index) else turns) }
   kept
 }
