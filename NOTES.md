@@ -49,7 +49,7 @@ None.
 - Having nothing saved is no error. If what's saved can't be read, or a best can't be saved, the game
   says so and plays on with this sitting's bests. It never writes over what it couldn't read.
 - A file with an unknown basin, or a best below par, counts as one that can't be read.
-- A save gives up after waiting 3 s for another window's. A best that wasn't saved is tried again
-  whenever the beetle next reaches a leaf. Each save also brings in the other windows' bests.
+- A save waits for another window's to finish, and then brings in that window's bests.
+- A best that wasn't saved is tried again whenever the beetle next reaches a leaf.
 - The game touches no files outside its `paper-lily` folder, and its tests never touch a player's own.
 - In a window that's too small, only quitting works, so that no move is made unseen.

@@ -14,9 +14,6 @@ pub data Unreadable {}
 
 const file_name = "bests.json"
 
-// How long a save waits for another window's, since the screen is frozen meanwhile.
-const patience = 3s
-
 pub fn load() -> Bests {
   // Unlike `io.read`, a Folder doesn't wait forever on a named pipe.
   decode(io.Folder.open_to_read(folder()).read(file_name)) catch io.Error { reason: :missing, .. } {
@@ -32,7 +29,7 @@ pub fn save(ours: Bests) -> Bests {
   // A signal that ends the game doesn't stop a save that has begun.
   as_cleanup(() => {
     io.make_folders(place)
-    io.update("{place}/{file_name}", wait: patience, had => {
+    io.update("{place}/{file_name}", had => {
       contents = add_to_file(had, ours)
       kept = decode(contents)
       contents

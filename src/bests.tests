@@ -106,3 +106,18 @@ test "a save is finished even if its task has been canceled" {
   )
   expect load() == Map.of_pairs([(0, 11)])
 }
+
+test "a save waits its turn, however slow another window's is" {
+  _ = save(Map.of_pairs([(0, 13)]))
+  _ = tasks.all(
+    () => io.update(file, _ => {
+      _ = tasks.sleep(1m)
+      copy `{"turns_by_basin":[[0,13],[7,11]]}`.bytes
+    }),
+    () => {
+      _ = tasks.sleep(1s)
+      save(Map.of_pairs([(0, 11)]))
+    },
+  )
+  expect load() == Map.of_pairs([(0, 11), (7, 11)])
+}
