@@ -11,12 +11,17 @@ None.
 4. A flower floats for just as long as it says. Thick paper opens more slowly than thin, and lasts
    longer.
 5. The beetle only gets wet when the flower under it sinks.
-6. Every basin can be crossed, and any move can be taken back.
+6. Every basin that the game lets the player play can be crossed in its par, and no faster. Any move
+   can be taken back.
 7. Undoing a restart puts the crossing back exactly as it was, with all its turns.
 8. A saved best never gets worse and is never lost, and it's the length of a crossing that was really
    made in that basin.
 9. In the fifteen basins, the news of a turn that leaves the crossing going on always gives every
    shove, every sinking and any warning about the flower underfoot.
+10. A kept basin comes back exactly as it was made, and is never replaced unless the player agrees.
+    The fifteen never change.
+11. No basin file, however wrong, crashes or freezes the game, or costs a best.
+12. The search for a par or a hint never guesses.
 
 ## Other rules
 - In a turn the beetle moves first. Then every flower soaks, each opens a crease if it can, oldest
@@ -44,12 +49,40 @@ None.
 - The turn count, the score and the hints count only the turns since the restart.
 - A change of basin can't be undone, and forgets the restarts. Every basin is open from the start.
 - A new best is saved as the beetle reaches the leaf. Unfinished crossings aren't saved.
-- The game opens on the first basin that has no best, or on basin 1 if they all have one.
+- The game opens on the first of the fifteen that has no best, or on basin 1 if they all have one.
 - With the game open in two windows, neither loses a best that the other saved.
 - Having nothing saved is no error. If what's saved can't be read, or a best can't be saved, the game
   says so and plays on with this sitting's bests. It never writes over what it couldn't read.
-- A file with an unknown basin, or a best below par, counts as one that can't be read.
+- A file of bests with an unknown basin number, or a best below par in one of the fifteen, counts as
+  one that can't be read. In a player's basin, only a best of no turns does.
 - A save waits for another window's to finish, and then brings in that window's bests.
 - A best that wasn't saved is tried again whenever the beetle next reaches a leaf.
 - The game touches no files outside its `paper-lily` folder, and its tests never touch a player's own.
-- In a window that's too small, only quitting works, so that no move is made unseen.
+- In a window that's too small, only quitting works, so that no move is made unseen. It still asks
+  first if the workshop has edits.
+
+### The workshop
+- An edit that changes nothing isn't one, and there are no edits once they've all been undone. Undo
+  puts the cursor back where the edit was made.
+- Painting over a saucer removes its flower, and so does putting the beetle or the leaf there. The
+  other flowers keep their letters. A basin may have no flowers.
+- A new flower is thin, with the one crease →1. A new crease goes at the bottom, and takes the fewest
+  turns that its paper allows.
+- Only y answers a question with yes. Ctrl-C quits without asking.
+- A title that breaks the rule is refused, and isn't trimmed. Declining to replace a basin asks for
+  another title.
+- A basin that's replaced takes the new spelling of its title. If several files have the title in
+  different cases, only one is replaced: the one that's spelled the same, or else the first. The
+  question names it.
+
+### Players' basins
+- The list shows every name that ends in `.txt`, in lower case. One that isn't a title, or that's a
+  folder, a link or a pipe, is refused when it's picked. So is a file of over 64 KB.
+- A refusal closes the list, and its reason is on the line of news.
+- A file's flowers may be in any order. That, its line endings, and the spaces in a flower's line
+  don't make it another basin. A flower's letter does.
+- A player's copy of one of the fifteen doesn't share its best.
+- Picking or keeping a basin is a restart only if the title, the map and the flowers are all the
+  current basin's. A crossing goes on as it began, whatever happens to its file.
+- A par is worked out again in each sitting. A best is listed even while the par is blank, but with
+  no star.
