@@ -107,6 +107,8 @@ pub fn App.undo(edit self) {
 pub fn App.ask_for_hint(edit self) {
   claim @attempt == old @attempt and @discarded == old @discarded
 
+  // A search can take a second, so a key that's held down mustn't repeat it.
+  if @notice is some(:hint(_)) { return }
   if hint.for_attempt(@attempt) is some(found) { @notice = :hint(found) }
 }
 

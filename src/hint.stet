@@ -1,18 +1,27 @@
 // Tells a player who's stuck what to do next.
 import ./attempt { Attempt }
-import ./pond { Move }
+import ./pond { Move, Pond }
 import ./solver
 
-pub type Hint = play(Move, turns_to_go: Size) | undo(turns: Size)
+pub type Hint = play(Move, turns_to_go: Size) | undo(turns: Size) | too_hard
 
-// Returns none once the beetle is across.
-pub fn for_attempt(attempt: Attempt) -> Hint? {
-  if solver.shortest_route(attempt.pond) is some(route) {
+// Returns none once the beetle is across. The limit is for the whole hint, however far back it
+// looks.
+pub fn for_attempt(attempt: Attempt, limit: Size = solver.max_positions) -> Hint? {
+  look_back(attempt, limit) catch solver.TooHard {} { Hint.too_hard }
+}
+
+fn look_back(attempt: Attempt, limit: Size) -> Hint? {
+  var hopeless = Set<Pond>()
+  if solver.search(attempt.pond, edit hopeless, limit) is some(route) {
     return :play(try route.first(), route.size)
   }
 
-  // Once the leaf is out of reach it stays so, which lets this search by halves.
-  hopeful = attempt.turns.partition_point(turn => solver.shortest_route(turn.before) is not none)
-  if hopeful == 0 { panic("the basin can't be crossed") }
-  :undo(attempt.turns.size - hopeful + 1)
+  for index, turn in reverse attempt.turns {
+    if solver.search(turn.before, edit hopeless, limit) is not none {
+      return :undo(attempt.turns.size - index)
+    }
+  }
+
+  panic("the basin can't be crossed")
 }

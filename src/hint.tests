@@ -2,10 +2,10 @@ import ./basins
 import ./moves
 import ./plan
 
-fn hint_after(letters: Str) -> Hint? {
+fn hint_after(letters: Str, limit: Size = solver.max_positions) -> Hint? {
   var attempt = Attempt.new(plan.parse("@A...>\n\nA thin W2 E2"))
   for move in moves.parse(letters) { attempt.play(move) }
-  for_attempt(attempt)
+  for_attempt(attempt, limit)
 }
 
 test "a hint gives the next move of a shortest route" {
@@ -19,6 +19,15 @@ test "when the leaf is out of reach, a hint gives the fewest turns to undo" {
   expect hint_after("E.......") == :undo(3)
   expect hint_after("E.EEE....") == :undo(1)
   expect hint_after(".".repeat(20) + "E" + ".".repeat(30)) == :undo(26)
+}
+
+test "a hint that outgrows its search says so, and never guesses" {
+  letters = each("", "E", "E.....", "E.......", "E.EEE....", "E" + ".".repeat(30))
+  expect hint_after(letters, 0) == :too_hard and hint_after(letters, 60) == hint_after(letters)
+  for limit in 1..60 {
+    given = hint_after(letters, limit)
+    expect given == :too_hard or given == hint_after(letters)
+  }
 }
 
 test "hints lead across any basin, from wherever the player has wandered" (

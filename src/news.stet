@@ -62,6 +62,7 @@ fn advise(given: Hint) -> Text {
     }
     :undo(turns) =>
       "Hint: there's no way across from here. Undo {turns.with_noun("turn", "turns")}."
+    :too_hard => "Hint: it's too hard to tell from here."
   }
 }
 
