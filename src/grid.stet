@@ -2,11 +2,11 @@
 
 pub data Square { x: Int, y: Int }
 
-pub table Side | dx: Int | dy: Int | arrow: Str {
-  north        | 0       | -1      | "↑"
-  east         | 1       | 0       | "→"
-  south        | 0       | 1       | "↓"
-  west         | -1      | 0       | "←"
+pub table Side | dx: Int | dy: Int | arrow: Str | letter: Char {
+  north        | 0       | -1      | "↑"        | 'N'
+  east         | 1       | 0       | "→"        | 'E'
+  south        | 0       | 1       | "↓"        | 'S'
+  west         | -1      | 0       | "←"        | 'W'
 }
 
 pub fn Square.next(self, side: Side) -> Square { Square { x: @x + side.dx, y: @y + side.dy } }

@@ -1,0 +1,46 @@
+// Plans that several tests use.
+
+// Its par is 12.
+pub const side_step = """
+  %%.......%%
+  %.........%
+  @#A...#....
+  %.....B....
+  %..........
+  %.........%
+  %%....>..%%
+
+  A thin W1 E1
+  B thick N3 S3
+
+  """
+
+// It has over two million positions, and its leaf is walled in.
+pub const walled_in = """
+  ...........
+  ...........
+  ....A#B....
+  ....#@#....
+  ....C#D....
+  .........%%
+  .........%>
+
+  A thick W3 N3 E3 S3
+  B thick E3 N3 W3 S3
+  C thick W3 S3 E3 N3
+  D thick E3 S3 W3 N3
+
+  """
+
+// It has no flowers, and its par is 1.
+pub const one_step = """
+  @>.........
+  ...........
+  ...........
+  ...........
+  ...........
+  ...........
+  ...........
+
+
+  """
