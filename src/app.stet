@@ -1,7 +1,7 @@
 // The state of the whole game, and what the player can do to it. It knows nothing of the screen.
 import ./attempt { Attempt }
 import ./basins { Basin }
-import ./bests { Bests }
+import ./bests { Bests, Course }
 import ./hint { Hint }
 import ./pond { Move, Refusal }
 
@@ -15,9 +15,9 @@ pub type App {
   // The crossings that restarts have thrown away in this basin, oldest first. They're frozen since
   // the App is copied at every key.
   pub readonly discarded: List<Frozen<Attempt>> = [],
-  pub readonly best: Bests = Map(),
+  pub readonly best: Bests = Bests.new(),
   // What the file held when it was last read or written. It's behind `best` if a save has failed.
-  saved: Bests = Map(),
+  saved: Bests = Bests.new(),
   pub readonly notice: Notice? = none,
   pub dialog: Dialog? = none,
 }
@@ -31,7 +31,7 @@ pub fn App.resume() -> App {
   best = bests.load() catch _ { return App { ..App.new(), notice: :unreadable_bests } }
   var app = App { ..App.new(), best, saved: best }
   for index in 0..basins.all.size {
-    if not best.has(index) {
+    if best.get(:built_in(index)) is none {
       app.start_basin(index)
       break
     }
@@ -41,6 +41,8 @@ pub fn App.resume() -> App {
 }
 
 pub fn App.basin(self) -> Basin { basins.all[@basin_index] }
+
+fn App.course(self) -> Course { :built_in(@basin_index) }
 
 // Returns true if this move reached the leaf.
 pub fn App.play(edit self, move: Move) -> ignorable Bool {
@@ -55,11 +57,11 @@ pub fn App.play(edit self, move: Move) -> ignorable Bool {
 
   // A best changes only as the beetle reaches the leaf: this basin's, to this crossing's length.
   claim result == ((old @attempt.pond).allows(move) and @attempt.pond.outcome() is :crossed)
-  claim every index: Size {
-    was = (old @best).get(index)
+  claim every course: Course {
+    was = (old @best).get(course)
     is_new_best =
-      result and index == @basin_index and not (was is some(turns) and turns <= @attempt.turns.size)
-    @best.get(index) == if is_new_best { some(@attempt.turns.size) } else { was }
+      result and course == @course() and not (was is some(turns) and turns <= @attempt.turns.size)
+    @best.get(course) == if is_new_best { some(@attempt.turns.size) } else { was }
   }
 
   @notice = none
@@ -69,8 +71,7 @@ pub fn App.play(edit self, move: Move) -> ignorable Bool {
   }
 
   if @attempt.pond.outcome() is not :crossed { return false }
-  turns = @attempt.turns.size
-  @best[@basin_index] = min(turns, @best.get(@basin_index) else turns)
+  @best.record(@course(), @attempt.turns.size)
   true
 }
 
@@ -83,7 +84,7 @@ pub fn App.save_bests(edit self) {
   @best = @saved
 }
 
-pub fn App.is_best_saved(self) -> Bool { @saved.get(@basin_index) == @best.get(@basin_index) }
+pub fn App.is_best_saved(self) -> Bool { @saved.get(@course()) == @best.get(@course()) }
 
 pub fn App.undo(edit self) {
   // It takes back the last move and no other, or at turn 0 the last restart.

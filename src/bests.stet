@@ -1,14 +1,32 @@
 // The player's best crossings, and the file that keeps them between sittings.
 import io
 import json { Json }
-import settings
 import ./basins
+import ./home
 
-// The fewest turns in which the player has crossed each basin, by its index.
-pub type Bests = Map<Size, Size>
+// What a best belongs to: one of the fifteen, by its index, or the plan of a player's basin.
+pub type Course = built_in(Size) | plan(Text)
 
-data Saved { turns_by_basin: Bests }
-Saved is Json { is_saved = true }
+// The fewest turns in which the player has crossed each basin.
+pub data Bests { turns_by_basin: Map<Size, Size>, turns_by_plan: Map<Text, Size> = Map() }
+Bests is Json { is_saved = true }
+
+pub fn Bests.new() -> Bests { Bests { turns_by_basin: Map() } }
+
+pub fn Bests.get(self, course: Course) -> Size? {
+  match course {
+    :built_in(index) => @turns_by_basin.get(index)
+    :plan(text) => @turns_by_plan.get(text)
+  }
+}
+
+pub fn Bests.record(edit self, course: Course, turns: Size) {
+  best = min(turns, @get(course) else turns)
+  match course {
+    :built_in(index) => @turns_by_basin[index] = best
+    :plan(text) => @turns_by_plan[text] = best
+  }
+}
 
 pub data Unreadable {}
 
@@ -16,15 +34,17 @@ const file_name = "bests.json"
 
 pub fn load() -> Bests {
   // Unlike `io.read`, a Folder doesn't wait forever on a named pipe.
-  decode(io.Folder.open_to_read(folder()).read(file_name)) catch io.Error { reason: :missing, .. } {
-    Map()
+  decode(
+    io.Folder.open_to_read(home.folder()).read(file_name)
+  ) catch io.Error { reason: :missing, .. } {
+    Bests.new()
   }
 }
 
 // Adds these to what's saved, and returns all that's saved then, with other windows' bests.
 pub fn save(ours: Bests) -> Bests {
-  var kept: Bests = Map()
-  place = folder()
+  var kept = Bests.new()
+  place = home.folder()
 
   // A signal that ends the game doesn't stop a save that has begun.
   as_cleanup(() => {
@@ -39,20 +59,15 @@ pub fn save(ours: Bests) -> Bests {
   kept
 }
 
-fn folder() -> Path {
-  settings.path("XDG_DATA_HOME/paper-lily")
-    else settings.path("HOME/.local/share/paper-lily")
-    else fail settings.invalid("HOME", "it isn't set")
-}
-
-// A score that no crossing could have made means that the file is damaged.
+// A score that no crossing could have made means that the file is damaged. The par of a player's
+// basin would take a search to find, but it's at least 1.
 fn decode(contents: [u8]?) -> Bests {
-  saved = json.decode_saved<Saved>(contents else return Map()) catch _ { fail Unreadable {} }
+  saved = json.decode_saved<Bests>(contents else return Bests.new()) catch _ { fail Unreadable {} }
   is_possible = saved.turns_by_basin.all(
     (index, turns) => index < basins.all.size and turns >= basins.all[index].par
   )
-  if not is_possible { fail Unreadable {} }
-  saved.turns_by_basin
+  if not is_possible or saved.turns_by_plan.any((_, turns) => turns == 0) { fail Unreadable {} }
+  saved
 }
 
 spec fn better(a: Size?, b: Size?) -> Size? {
@@ -66,19 +81,22 @@ fn add_to_file(had: [u8]?, ours: Bests) -> List<u8> {
 
   // Each basin gets the better of its saved best and ours, so no saved best is lost or gets worse.
   claim if succeeds and decode(had) returns was and decode(result) returns now {
-    every index: Size { now.get(index) == better(was.get(index), ours.get(index)) }
-      and every index, turns in was { now.get(index) is some(best) and best <= turns }
+    every course: Course {
+      now.get(course) == better(was.get(course), ours.get(course))
+        and if was.get(course) is some(turns) { now.get(course) is some(best) and best <= turns }
+    }
   }
 
-  json.encode(Saved { turns_by_basin: merge(decode(had), ours) }).into_bytes()
+  json.encode(merge(decode(had), ours)).into_bytes()
 }
 
 fn merge(theirs: Bests, ours: Bests) -> Bests {
-  claim every index: Size {
-    result.get(index) == better(theirs.get(index), ours.get(index))
+  claim every course: Course {
+    result.get(course) == better(theirs.get(course), ours.get(course))
   }
 
   var kept = theirs
-  for index, turns in ours { kept[index] = min(turns, kept.get(index) else turns) }
+  for index, turns in ours.turns_by_basin { kept.record(:built_in(index), turns) }
+  for text, turns in ours.turns_by_plan { kept.record(:plan(text), turns) }
   kept
 }

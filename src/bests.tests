@@ -1,6 +1,8 @@
+import settings
 import sim
 import system { FakeDisk, FakeEnv }
 import tasks
+import ./samples { one_step, scored, side_step }
 
 with Env = FakeEnv { vars: Map.of_pairs([("HOME", "/home/ada")]) },
   Fs, Disk, FileInfo, FileControl = FakeDisk.new()
@@ -8,27 +10,27 @@ with Env = FakeEnv { vars: Map.of_pairs([("HOME", "/home/ada")]) },
 const file = "/home/ada/.local/share/paper-lily/bests.json"
 
 test "with nothing saved there are no bests, and looking makes no folder" {
-  expect load().is_empty() and Fs.changes_tried == 0
+  expect load() == scored([]) and Fs.changes_tried == 0
 }
 
 test "the bests are under XDG_DATA_HOME, or under the home folder if that's unset or empty" {
   (data_home, path) =
     each<(Text?, Text)>((none, file), (some(""), file), (some("/d"), "/d/paper-lily/bests.json"))
   if data_home is some(value) { Env.vars["XDG_DATA_HOME"] = value }
-  _ = save(Map.of_pairs([(0, 11)]))
-  expect Fs.files.keys() == [path] and load() == Map.of_pairs([(0, 11)])
+  _ = save(scored([(0, 11)]))
+  expect Fs.files.keys() == [path] and load() == scored([(0, 11)])
 }
 
 test "with no home at all, nothing is read or written" {
   Env.vars.clear()
   expect load() fails settings.Invalid { .. }
-  expect save(Map.of_pairs([(0, 11)])) fails settings.Invalid { .. }
+  expect save(scored([(0, 11)])) fails settings.Invalid { .. }
   expect Fs.changes_tried == 0
 }
 
 test "a file that today's game wrote can be read" {
   Fs.write_file(file, `{"turns_by_basin":[[0,13],[14,25]]}`)
-  expect load() == Map.of_pairs([(0, 13), (14, 25)])
+  expect load() == scored([(0, 13), (14, 25)])
 }
 
 test "each basin keeps the fewest turns that were ever saved for it" (saves: List<(u8, u8)>) {
@@ -36,12 +38,27 @@ test "each basin keeps the fewest turns that were ever saved for it" (saves: Lis
   for (basin, extra) in saves {
     index = Int(basin) % basins.all.size
     scores.push((index, basins.all[index].par + extra))
-    kept = save(Map.of_pairs(scores.last_items(1)))
+    kept = save(scored(scores.last_items(1)))
     expect kept == load()
     for other in 0..basins.all.size {
-      expect kept.get(other) == scores.filter(score => score.0 == other).map(score => score.1).min()
+      expect kept.get(:built_in(other))
+        == scores.filter(score => score.0 == other).map(score => score.1).min()
     }
   }
+}
+
+test "each plan keeps its own fewest turns, beside the bests that an earlier game saved" {
+  Fs.write_file(file, `{"turns_by_basin":[[0,13]]}`)
+  first_fold = basins.all[0].plan
+  for (plan, turns) in [(side_step, 14), (first_fold, 11), (side_step, 12), (side_step, 13)] {
+    var ours = Bests.new()
+    ours.record(:plan(plan), turns)
+    _ = save(ours)
+  }
+
+  kept = load()
+  expect kept.get(:plan(side_step)) == 12 and kept.get(:plan(first_fold)) == 11
+  expect kept.get(:plan(one_step)) is none and kept.turns_by_basin == Map.of_pairs([(0, 13)])
 }
 
 test "what can't be read is never written over" {
@@ -54,45 +71,49 @@ test "what can't be read is never written over" {
     `{"turns_by_basin":[[0,-11]]}`,
     `{"turns_by_basin":[[15,30]]}`,
     `{"turns_by_basin":[[0,11],[0,13]]}`,
+    `{"turns_by_basin":[],"turns_by_plan":{"@>":0}}`,
     `{"turns_by_basin":[[0,11]],"from_a_later_game":1}`,
   )
   Fs.write_file(file, contents)
   expect load() fails Unreadable {}
-  expect save(Map.of_pairs([(1, 19)])) fails Unreadable {}
+  expect save(scored([(1, 19)])) fails Unreadable {}
   expect Fs.files.get(file) == contents.bytes
 }
 
 test "a file that's denied isn't taken for a missing one" {
-  _ = save(Map.of_pairs([(0, 11)]))
+  _ = save(scored([(0, 11)]))
   Fs.denied = [file]
   expect load() fails io.Error { reason: :denied, .. }
-  expect save(Map.of_pairs([(1, 19)])) fails io.Error { reason: :denied, .. }
+  expect save(scored([(1, 19)])) fails io.Error { reason: :denied, .. }
   Fs.denied = []
-  expect load() == Map.of_pairs([(0, 11)])
+  expect load() == scored([(0, 11)])
 }
 
 test "a power cut at any point of a save keeps the old bests, and the new one if it was saved" {
-  _ = save(Map.of_pairs([(0, 11)]))
+  _ = save(scored([(0, 11)]))
   Disk.power_loss_after = each(0..16)
-  is_saved = save(Map.of_pairs([(1, 19)])).has(1) catch _ { false }
+  is_saved = save(scored([(1, 19)])).turns_by_basin.has(1) catch _ { false }
   Disk.restart(each(0..10))
-  expect load() == Map.of_pairs([(0, 11), (1, 19)])
-    or (not is_saved and load() == Map.of_pairs([(0, 11)]))
+  expect load() == scored([(0, 11), (1, 19)]) or (not is_saved and load() == scored([(0, 11)]))
 }
 
 test "windows that save at once lose nothing that they saved, whatever fails" {
   scores: List<(Size, Size)> = [(0, 11), (0, 13), (7, 11), (1, 19)]
   var saved = List<Bool>()
   simulate(() => {
-    saved = tasks.map(scores, score => save(Map.of_pairs([score])).has(score.0) catch _ { false })
+    saved = tasks.map(scores, score => save(scored([score])).turns_by_basin.has(score.0) catch _ {
+      false
+    })
   })
 
   kept = load()
   for at, (index, turns) in scores {
-    if saved[at] { expect kept.get(index) is some(best) and best <= turns }
+    if saved[at] {
+      expect kept.get(:built_in(index)) is some(best) and best <= turns
+    }
   }
 
-  for index, turns in kept { expect scores.has((index, turns)) }
+  for index, turns in kept.turns_by_basin { expect scores.has((index, turns)) }
 }
 
 // A signal cancels the task that the game runs in.
@@ -100,15 +121,15 @@ test "a save is finished even if its task has been canceled" {
   tasks.cancel_when(
     () => {
       expect tasks.sleep(1m) == :canceled
-      _ = save(Map.of_pairs([(0, 11)]))
+      _ = save(scored([(0, 11)]))
     },
     () => {},
   )
-  expect load() == Map.of_pairs([(0, 11)])
+  expect load() == scored([(0, 11)])
 }
 
 test "a save waits its turn, however slow another window's is" {
-  _ = save(Map.of_pairs([(0, 13)]))
+  _ = save(scored([(0, 13)]))
   _ = tasks.all(
     () => io.update(file, _ => {
       _ = tasks.sleep(1m)
@@ -116,8 +137,8 @@ test "a save waits its turn, however slow another window's is" {
     }),
     () => {
       _ = tasks.sleep(1s)
-      save(Map.of_pairs([(0, 11)]))
+      save(scored([(0, 11)]))
     },
   )
-  expect load() == Map.of_pairs([(0, 11), (7, 11)])
+  expect load() == scored([(0, 11), (7, 11)])
 }

@@ -30,7 +30,7 @@ fn show_rules(edit app: App) {
 
 fn choose_basin(edit app: App, selected: Size) {
   count = basins.all.size
-  title = "Basins · {app.best.size} of {count} crossed"
+  title = "Basins · {app.best.turns_by_basin.size} of {count} crossed"
   ui.dialog("basins", title, width: :fixed(46), gap: 1, () => {
     chosen = ui.list(
       "list",
@@ -47,7 +47,7 @@ fn choose_basin(edit app: App, selected: Size) {
 
 fn basin_row(app: App, index: Size) -> Text {
   basin = basins.all[index]
-  score = match app.best.get(index) {
+  score = match app.best.get(:built_in(index)) {
     none => ""
     some(turns) => "best {turns}{if turns == basin.par { " ★" } else { "" }}"
   }

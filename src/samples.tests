@@ -1,4 +1,8 @@
-// Plans that several tests use.
+// Plans and scores that several tests use.
+import ./bests { Bests }
+
+// Returns these bests in the fifteen basins, each of which is given by its index.
+pub fn scored(pairs: List<(Size, Size)>) -> Bests { Bests { turns_by_basin: Map.of_pairs(pairs) } }
 
 // Its par is 12.
 pub const side_step = """

@@ -2,6 +2,7 @@ import system { FakeDisk, FakeEnv }
 import extra/tui { Frame }
 import ./bests
 import ./grid { Square }
+import ./samples { scored }
 import ./solver
 
 // The bests are saved on a disk in memory.
@@ -127,7 +128,8 @@ test "the list keeps the best crossing" {
 }
 
 test "a dunking is no score" {
-  expect screen_after("dd  ddd   ").contains("Splash!") and app_after("dd  ddd   ").best.is_empty()
+  expect screen_after("dd  ddd   ").contains("Splash!")
+    and app_after("dd  ddd   ").best == scored([])
 }
 
 test "each basin in the list has its own par and score, and only par earns a star" {
@@ -270,7 +272,7 @@ test "whatever keys are pressed, the beetle is somewhere it could be" (
 test "a sitting opens on the first basin that has no best, or on the first if they all have one" {
   (lacking, opened) = each<(List<Int>, Int)>(([0], 0), ([3, 9], 3), ([14], 14), ([], 0))
   for index, basin in basins.all {
-    if not lacking.has(index) { _ = bests.save(Map.of_pairs([(index, basin.par)])) }
+    if not lacking.has(index) { _ = bests.save(scored([(index, basin.par)])) }
   }
 
   var game = Game { app: App.resume() }
@@ -283,7 +285,7 @@ test "only a new best touches the disk" {
   game.press("dd  ddd   rdd  dddddd")
   expect Fs.changes_tried == 0
   game.press("d")
-  expect bests.load() == Map.of_pairs([(0, 11)])
+  expect bests.load() == scored([(0, 11)])
   changes = Fs.changes_tried
   game.press("dudr  dd  dddddddru")
   expect Fs.changes_tried == changes and game.app.best == bests.load()
@@ -297,8 +299,8 @@ test "a best that can't be saved is kept for the sitting, and saved with the nex
 
   // A key that's held down a moment too long doesn't wipe the warning away.
   expect game.press("dd").text().lines()[22].trim() == warning
-  expect game.press("b").text().contains("best 11 ★") and bests.load().is_empty()
+  expect game.press("b").text().contains("best 11 ★") and bests.load() == scored([])
   Fs.free_bytes = 1_000_000
   expect game.press("\r  dd  ddddddd").text().contains("Across in 13 turns! It can be done in 11.")
-  expect bests.load() == Map.of_pairs([(0, 11)])
+  expect bests.load() == scored([(0, 11)])
 }
