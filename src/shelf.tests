@@ -1,0 +1,111 @@
+import sim
+import system { FakeDisk, FakeEnv }
+import tasks
+import ./samples { one_step, side_step, walled_in }
+
+with Env = FakeEnv { vars: Map.of_pairs([("HOME", "/home/ada")]) },
+  Fs, Disk, FileInfo, FileControl = FakeDisk.new()
+
+const basins = "/home/ada/.local/share/paper-lily/basins"
+
+fn shelved() -> List<(Text, Text?)> { list().map(listed => (listed.title, listed.plan)) }
+
+test "a title has 1 to 17 English letters, digits, hyphens and inner spaces" {
+  expect ["a", "-", "Side Step", "Z-9  to 0", "x".repeat(17)].all(text => is_title(text))
+  text = each("", " ", " a", "a ", "x".repeat(18), "a_b", "a.b", "../a", "é", "a\tb", "a\n")
+  expect not is_title(text)
+}
+
+test "with nothing kept there are no basins, and looking makes no folder" {
+  expect list().is_empty() and namesake("Mine") is none and Fs.changes_tried == 0
+}
+
+test "a kept basin is a text file, and comes back as it was" {
+  keep("Side Step", sheet.read(side_step), none)
+  expect Fs.files.keys() == ["{basins}/Side Step.txt"]
+  expect Fs.files.get("{basins}/Side Step.txt") == side_step.bytes
+  expect load("Side Step") == sheet.read(side_step)
+}
+
+test "the list is in the order of the titles, ignoring case, and leaves out other endings" {
+  for name in ["b.txt", "C.txt", "a b.txt", "a.txt", "B.txt", "d.TXT", "e.txt.bak", "txt"] {
+    Fs.write_file("{basins}/{name}", side_step)
+  }
+
+  expect list().map(listed => listed.title) == ["a", "a b", "B", "b", "C"]
+}
+
+test "a file that's wrong is listed with no plan, and doesn't hide the others" {
+  Fs.write_file("{basins}/a.txt", "rubbish")
+  Fs.write_file("{basins}/b.txt/inner.txt", side_step)
+  Fs.write_file("{basins}/c.txt", side_step + "\n".repeat(65_537 - side_step.size))
+  Fs.write_file("{basins}/d.txt", side_step + "\n".repeat(65_536 - side_step.size))
+  expect shelved() == [("a", none), ("b", none), ("c", none), ("d", side_step)]
+}
+
+test "a basin is replaced only once that's agreed, and takes the new spelling" {
+  Fs.ignores_case = each(false, true)
+  title: Title = each("Quick", "quick")
+  keep("Quick", sheet.read(side_step), none)
+  expect namesake(title) == "Quick"
+  expect keep(title, sheet.read(one_step), each<Text?>(none, "Other")) fails Taken {
+    title: "Quick",
+  }
+
+  expect shelved() == [("Quick", side_step)]
+  keep(title, sheet.read(one_step), "Quick")
+  expect shelved() == [(title, one_step)]
+}
+
+test "of two files with one title, only the one that was agreed is replaced" {
+  for name in ["QUICK", "quick"] { Fs.write_file("{basins}/{name}.txt", side_step) }
+  expect namesake("Quick") == "QUICK" and namesake("quick") == "quick"
+  expect keep("quick", sheet.read(one_step), "QUICK") fails Taken { title: "quick" }
+  keep("quick", sheet.read(one_step), "quick")
+  expect shelved() == [("QUICK", side_step), ("quick", one_step)]
+}
+
+test "a full disk leaves the old basin just as it was" {
+  keep("Quick", sheet.read(side_step), none)
+  Fs.free_bytes = 0
+  expect keep("quick", sheet.read(walled_in), "Quick") fails io.Error { reason: :full, .. }
+  expect shelved() == [("Quick", side_step)]
+}
+
+test "a power cut at any point of a replacement leaves one whole basin, the new one if it was kept" {
+  keep("Quick", sheet.read(side_step), none)
+  Disk.power_loss_after = each(0..20)
+  var is_kept = true
+  keep("quick", sheet.read(one_step), "Quick") catch _ { is_kept = false }
+  Disk.restart(each(0..10))
+  expect shelved() == [("quick", one_step)]
+    or (not is_kept and (shelved() == [("Quick", side_step)] or shelved() == [("Quick", one_step)]))
+}
+
+test "of windows that keep one title at once, at most one gets it, whatever fails" {
+  tries: List<(Title, Text)> = [("Mine", side_step), ("mine", one_step), ("Mine", walled_in)]
+  var kept = List<Bool>()
+  simulate(() => {
+    kept = tasks.map(tries, ((title, plan)) => {
+      keep(title, sheet.read(plan), none) catch _ { return false }
+      true
+    })
+  })
+
+  expect list().size <= 1
+  for at, (title, plan) in tries {
+    if kept[at] { expect shelved() == [(title, plan)] }
+  }
+}
+
+// A signal cancels the task that the game runs in.
+test "a basin is kept even if its task has been canceled" {
+  tasks.cancel_when(
+    () => {
+      expect tasks.sleep(1m) == :canceled
+      keep("Mine", sheet.read(side_step), none)
+    },
+    () => {},
+  )
+  expect shelved() == [("Mine", side_step)]
+}
