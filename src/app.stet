@@ -4,13 +4,31 @@ import ./basins { Basin }
 import ./bests { Bests, Course }
 import ./hint { Hint }
 import ./pond { Move, Refusal }
+import ./rated { Rated, Trouble }
+import ./shelf { Listed }
 
 // The answer to the player's last key, if that didn't change the pond, or trouble at the start.
-pub type Notice = refused(Refusal) | hint(Hint) | unreadable_bests
-pub type Dialog = basins(selected: Size) | rules
+pub type Notice =
+  | refused(Refusal)
+  | hint(Hint)
+  | unreadable_bests
+  | unplayable(title: Text, Trouble)
+
+// `own` has the players' basins as they were when the list opened, or is none if their folder
+// couldn't be read. `selected` counts the fifteen first.
+pub type Dialog = basins(own: Frozen<List<Listed>>?, selected: Size) | rules
+
+pub type Choice = built_in(index: Size) | own(Rated)
+
+pub fn Choice.basin(self) -> Basin {
+  match self {
+    :built_in(index) => basins.all[index]
+    :own(rated) => rated.basin.value
+  }
+}
 
 pub type App {
-  pub readonly basin_index: Size,
+  pub readonly current: Choice,
   pub readonly attempt: Attempt,
   // The crossings that restarts have thrown away in this basin, oldest first. They're frozen since
   // the App is copied at every key.
@@ -18,12 +36,14 @@ pub type App {
   pub readonly best: Bests = Bests.new(),
   // What the file held when it was last read or written. It's behind `best` if a save has failed.
   saved: Bests = Bests.new(),
+  // The pars of the players' basins that have been started in this sitting, by their plans.
+  pub readonly pars: Map<Text, Int> = Map(),
   pub readonly notice: Notice? = none,
   pub dialog: Dialog? = none,
 }
 
 pub fn App.new() -> App {
-  App { basin_index: 0, attempt: Attempt.new(basins.all[0].start()) }
+  App { current: :built_in(0), attempt: Attempt.new(basins.all[0].start()) }
 }
 
 // Begins a sitting with the saved bests, on the first basin that has none.
@@ -40,9 +60,14 @@ pub fn App.resume() -> App {
   app
 }
 
-pub fn App.basin(self) -> Basin { basins.all[@basin_index] }
+pub fn App.basin(self) -> Basin { @current.basin() }
 
-fn App.course(self) -> Course { :built_in(@basin_index) }
+fn App.course(self) -> Course {
+  match @current {
+    :built_in(index) => :built_in(index)
+    :own(rated) => :plan(rated.basin.plan)
+  }
+}
 
 // Returns true if this move reached the leaf.
 pub fn App.play(edit self, move: Move) -> ignorable Bool {
@@ -53,7 +78,7 @@ pub fn App.play(edit self, move: Move) -> ignorable Bool {
     @attempt == old @attempt
   }
 
-  claim @basin_index == old @basin_index and @discarded == old @discarded
+  claim @current == old @current and @discarded == old @discarded
 
   // A best changes only as the beetle reaches the leaf: this basin's, to this crossing's length.
   claim result == ((old @attempt.pond).allows(move) and @attempt.pond.outcome() is :crossed)
@@ -114,10 +139,9 @@ pub fn App.ask_for_hint(edit self) {
 }
 
 // Starting the current basin is a restart, which can be undone.
-pub fn App.start_basin(edit self, index: Size) {
-  require index < basins.all.size
-  claim @basin_index == index and @attempt.turns.is_empty()
-  claim if index != old @basin_index {
+fn App.start(edit self, take choice: Choice) {
+  claim @current == choice and @attempt.turns.is_empty()
+  claim if choice != old @current {
     @discarded.is_empty()
   } else if (old @attempt).turns.is_empty() {
     @discarded == old @discarded
@@ -125,19 +149,41 @@ pub fn App.start_basin(edit self, index: Size) {
     @discarded == old @discarded + [Frozen.of(old @attempt)]
   }
 
-  left = replace(edit @attempt, Attempt.new(basins.all[index].start()))
-  if index != @basin_index {
+  left = replace(edit @attempt, Attempt.new(choice.basin().start()))
+  if choice != @current {
     @discarded.clear()
   } else if not left.turns.is_empty() {
     @discarded.push(Frozen.of(left))
   }
 
-  @basin_index = index
+  @current = choice
   @notice = none
   @dialog = none
 }
 
-pub fn App.restart(edit self) { @start_basin(@basin_index) }
+pub fn App.start_basin(edit self, index: Size) {
+  require index < basins.all.size
+
+  @start(:built_in(index))
+}
+
+fn App.start_own(edit self, take rated: Rated) {
+  @pars[rated.basin.plan] = rated.basin.par
+  @start(:own(rated))
+}
+
+// Starts the player's basin that's listed under this title, or else says why it can't.
+pub fn App.pick_own(edit self, title: Str) {
+  rated = Rated.load(title) catch trouble {
+    @notice = :unplayable(title, trouble)
+    @dialog = none
+    return
+  }
+
+  @start_own(rated)
+}
+
+pub fn App.restart(edit self) { @start(@current) }
 
 fn restart_and_undo(take app: App) -> App {
   app.restart()
@@ -153,12 +199,26 @@ pub proof fn undo_restores_crossing(app: App) {
   }
 }
 
-pub fn App.list_basins(edit self) { @dialog = :basins(@basin_index) }
+pub fn App.list_basins(edit self) {
+  own = some(Frozen.of(shelf.list())) catch _ { none }
+  selected = match @current {
+    :built_in(index) => index
+    :own(rated) => {
+      found = own?.value.find_where(listed => listed.title == rated.basin.title)
+      if found is some(index) { basins.all.size + index } else { 0 }
+    }
+  }
 
-pub fn App.is_on_last_basin(self) -> Bool { @basin_index + 1 == basins.all.size }
+  @dialog = :basins(own, selected)
+}
+
+// Returns none in the last of the fifteen, and in a player's basin.
+pub fn App.next_basin(self) -> Size? {
+  if @current is :built_in(index) and index + 1 < basins.all.size { index + 1 } else { none }
+}
 
 // Goes on from a basin that's been crossed, to the next one or else to the list of scores.
 pub fn App.go_on(edit self) {
   if @attempt.pond.outcome() is not :crossed { return }
-  if @is_on_last_basin() { @list_basins() } else { @start_basin(@basin_index + 1) }
+  if @next_basin() is some(index) { @start_basin(index) } else { @list_basins() }
 }

@@ -3,10 +3,11 @@ import extra/term_ui as ui
 import ./app { App }
 import ./basins
 import ./flower { Paper }
+import ./shelf { Listed }
 
 pub fn show(edit app: App) {
   match app.dialog else return {
-    :basins(selected) => choose_basin(edit app, selected)
+    :basins(own, selected) => choose_basin(edit app, own, selected)
     :rules => show_rules(edit app)
   }
 }
@@ -28,32 +29,57 @@ fn show_rules(edit app: App) {
   })
 }
 
-fn choose_basin(edit app: App, selected: Size) {
-  count = basins.all.size
-  title = "Basins · {app.best.turns_by_basin.size} of {count} crossed"
-  ui.dialog("basins", title, width: :fixed(46), gap: 1, () => {
-    chosen = ui.list(
-      "list",
-      count,
-      selected,
-      height: :fixed(count),
-      index => ui.label(basin_row(app, index)),
-    )
-    app.dialog = :basins(chosen)
-    if ui.is_pressed(:enter, help: "start") { app.start_basin(chosen) }
+// A longer list scrolls.
+const max_list_rows = 19
+
+fn choose_basin(edit app: App, own: Frozen<List<Listed>>?, selected: Size) {
+  listed = own else Frozen.of(List<Listed>())
+  built_in = basins.all.size
+  count = built_in + listed.value.size
+  title = "Basins · {app.best.turns_by_basin.size} of {built_in} crossed"
+  ui.dialog("basins", title, width: :fixed(48), gap: 1, () => {
+    chosen = ui.list("list", count, selected, height: :fixed(min(count, max_list_rows)), index => {
+      ui.label(
+        if index < built_in {
+          built_in_row(app, index)
+        } else {
+          own_row(app, listed.value[index - built_in])
+        }
+      )
+    })
+
+    app.dialog = :basins(own, chosen)
+    if own is none { ui.label("Couldn't read the folder of your basins.") }
+    if ui.is_pressed(:enter, help: "start") {
+      if chosen < built_in {
+        app.start_basin(chosen)
+      } else {
+        app.pick_own(listed.value[chosen - built_in].title)
+      }
+    }
+
     close_keys(edit app)
   })
 }
 
-fn basin_row(app: App, index: Size) -> Text {
+fn built_in_row(app: App, index: Size) -> Text {
   basin = basins.all[index]
-  score = match app.best.get(:built_in(index)) {
+  basin_row("{index + 1}.", basin.title, basin.par, app.best.get(:built_in(index)))
+}
+
+fn own_row(app: App, listed: Listed) -> Text {
+  plan = listed.plan else return basin_row("", listed.title, none, none)
+  basin_row("", listed.title, app.pars.get(plan), app.best.get(:plan(plan)))
+}
+
+fn basin_row(number: Str, title: Str, par: Int?, best: Size?) -> Text {
+  target = if par is some(turns) { "par {turns}" } else { "" }
+  score = match best {
     none => ""
-    some(turns) => "best {turns}{if turns == basin.par { " ★" } else { "" }}"
+    some(turns) => "best {turns}{if par == turns { " ★" } else { "" }}"
   }
 
-  number = "{index + 1}".pad_start(3)
-  "{number}. {basin.title.pad_end(17)} par {basin.par}  {score}"
+  "{number.pad_start(4)} {title.pad_end(17)} {target.pad_end(6)}  {score}"
 }
 
 fn close_keys(edit app: App) {

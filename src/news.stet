@@ -2,6 +2,7 @@
 import ./app { App }
 import ./hint { Hint }
 import ./pond { Pond, Refusal }
+import ./reasons
 import ./water { Event }
 
 pub type Mood = calm | warning | success
@@ -13,6 +14,14 @@ pub fn latest(app: App, columns: Size) -> News {
   if app.notice is some(:unreadable_bests) {
     return News {
       text: "Couldn't read the saved bests, so they're left as they are.",
+      mood: :warning,
+    }
+  }
+
+  if app.notice is some(:unplayable(title, trouble)) {
+    reason = reasons.for_trouble(trouble)
+    return News {
+      text: if trouble is :bad_title { reason } else { "{title}: {reason}" },
       mood: :warning,
     }
   }
@@ -77,8 +86,11 @@ fn praise(app: App) -> News {
     ("It can be done in {par}.", Mood.success)
   }
 
-  next = if app.is_on_last_basin() { "your scores" } else { "the next basin" }
-  News { text: "Across in {turns} turns! {remark} Press Enter for {next}.", mood }
+  next = if app.next_basin() is none { "your scores" } else { "the next basin" }
+  News {
+    text: "Across in {turns.with_noun("turn", "turns")}! {remark} Press Enter for {next}.",
+    mood,
+  }
 }
 
 fn danger_underfoot(pond: Pond) -> Text? {

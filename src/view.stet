@@ -79,11 +79,10 @@ fn play(edit app: App, move: Move) {
 
 fn show_basin(app: App) {
   basin = app.basin()
+  number = if app.current is :built_in(index) { "{index + 1}. " } else { "" }
   rim = palette.cream.on(palette.rim)
   ui.row(height: :fixed(1), padding: (1, 0), style: rim, () => {
-    ui.label("Paper Lily Crossing · {app.basin_index + 1}. {basin.title}", style: Style {
-      bold: true,
-    })
+    ui.label("Paper Lily Crossing · {number}{basin.title}", style: Style { bold: true })
 
     ui.spacer()
     ui.label("Turn {app.attempt.turns.size} · Par {basin.par}")

@@ -155,7 +155,8 @@ test "each basin in the list has its own par and score, and only par earns a sta
 
 test "a later basin is the one that's restarted, and that the list starts at" {
   third = "b\x1b[B\x1b[B\r"
-  expect app_after(third).basin_index == 2 and screen_after(third).contains("Thick paper opens")
+  expect app_after(third).current == :built_in(2)
+    and screen_after(third).contains("Thick paper opens")
   restart = third + each("ddhr", "ddhb\r")
   expect app_after(restart).attempt == app_after(third).attempt
   expect screen_after(restart) == screen_after(third)
@@ -188,7 +189,7 @@ test "picking the current basin can be undone, but going to another forgets the 
   var game = Game {}
   expect game.press("dd b\r").text().contains("Turn 0 ·") and game.undo_times(1) == [3]
   game.press(each("", "r") + "b\x1b[B\r")
-  expect game.undo_times(1) == [0] and game.app.basin_index == 1
+  expect game.undo_times(1) == [0] and game.app.current == :built_in(1)
   game.press("b\x1b[A\r")
   expect game.undo_times(1) == [0] and game.app == App.new()
 }
@@ -276,7 +277,8 @@ test "a sitting opens on the first basin that has no best, or on the first if th
   }
 
   var game = Game { app: App.resume() }
-  expect game.app.basin_index == opened and game.app.attempt.pond == basins.all[opened].start()
+  expect game.app.current == :built_in(opened)
+    and game.app.attempt.pond == basins.all[opened].start()
   expect game.press("u").text().lines()[22].is_blank() and game.app == App.resume()
 }
 

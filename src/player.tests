@@ -1,0 +1,45 @@
+// A window of the game, for tests that go by its keys and its screen alone.
+import extra/term_ui as ui
+import ./app { App }
+import ./view
+
+pub const folder = "/home/ada/.local/share/paper-lily/basins"
+pub const escape = "\x1b"
+
+pub data Window { app: App, session: ui.Session }
+
+// Begins a sitting with whatever has been saved.
+pub fn Window.new() -> Window {
+  Window { app: App.resume(), session: ui.Session.new((80, 24)) }
+}
+
+// Returns the screen after these keys.
+pub fn Window.press(edit self, keys: Str) -> ignorable Text {
+  if keys == escape { @session.send_event(:key(:escape, :plain)) } else { @session.send_keys(keys) }
+  @session.render((edit provider) => with ui.View = edit provider { view.show(edit @app) }).text()
+}
+
+pub fn Window.heading(edit self) -> Text { squeeze(@press("").lines()[0]) }
+
+pub fn Window.news(edit self) -> Text { copy @press("").lines()[22].trim() }
+
+fn squeeze(line: Str) -> Text { line.words().list().join(" ") }
+
+// Returns the rows that the list shows after the fifteen, and closes it again.
+pub fn Window.own_rows(edit self) -> List<Text> {
+  screen = @press("b\x1b[F")
+  @press(escape)
+
+  // The list's box is 48 columns wide, in the middle of the screen.
+  rows = screen.lines()[..23].map(line => {
+    squeeze(line.pad_end(80).char_list()[17..63].map(char => "{char}").join(""))
+  })
+
+  (_, some(own)) = rows.join("\n").cut_text("15. The Far Rim par 25") else panic("it's scrolled")
+  own.cut_text("\n\n").0.lines().filter(row => not row.is_empty()).map(row => copy row)
+}
+
+// Picks a basin by its place in the list, where the first of the player's own is 16.
+pub fn Window.pick(edit self, number: Int) -> ignorable Text {
+  @press("b\x1b[H" + "\x1b[B".repeat(number - 1) + "\r")
+}

@@ -1,0 +1,41 @@
+// A player's basin that's fit to be played, and the reasons that one may not be.
+import io
+import system { FsError }
+import ./basins { Basin }
+import ./design { Design, Flaw }
+import ./plan
+import ./sheet { Misprint }
+import ./shelf { Title }
+import ./solver
+
+pub type Trouble =
+  | bad_title
+  | unreadable(FsError)
+  | misprint(Misprint)
+  | flaw(Flaw)
+  | no_way_across
+  | too_hard
+
+// Only a search makes one, so its par is never a guess.
+pub type Rated { pub readonly basin: Frozen<Basin> }
+
+pub fn Rated.of(title: Title, made: Design) -> Rated fails Trouble {
+  text = sheet.write(made)
+  found = solver.shortest_route(plan.parse(text)) catch solver.TooHard {} { fail Trouble.too_hard }
+  route = found else fail Trouble.no_way_across
+  Rated { basin: Frozen.of(Basin { title, tip: "", par: route.size, plan: text }) }
+}
+
+pub fn Rated.load(name: Str) -> Rated fails Trouble {
+  title = Title.of(name) else fail Trouble.bad_title
+  made = shelf.load(title) catch e {
+    match e {
+      Misprint(misprint) => fail Trouble.misprint(misprint)
+      Flaw(flaw) => fail Trouble.flaw(flaw)
+      io.Error(error) => fail Trouble.unreadable(error.reason)
+      else => fail Trouble.unreadable(:missing)  // There's no home folder.
+    }
+  }
+
+  Rated.of(title, made)
+}

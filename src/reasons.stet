@@ -1,0 +1,57 @@
+// Says why a player's basin is refused. Each reason fits on the line of news, even after a title.
+import system { FsError }
+import ./basins
+import ./design { Flaw }
+import ./rated { Trouble }
+import ./sheet { Misprint }
+import ./shelf
+
+pub fn for_trouble(trouble: Trouble) -> Text {
+  match trouble {
+    :bad_title =>
+      "A title has 1 to {shelf.max_title_size} English letters, digits, hyphens and inner spaces."
+    :unreadable(error) => for_file(error)
+    :misprint(misprint) => for_misprint(misprint)
+    :flaw(flaw) => for_flaw(flaw)
+    :no_way_across => "There's no way across."
+    :too_hard => "It's too hard to tell whether this can be crossed."
+  }
+}
+
+fn for_file(error: FsError) -> Text {
+  match error {
+    :missing => "Its file is gone."
+    :too_large => "Its file is over {shelf.max_file_kilobytes} KB, which is too large for a basin."
+    :is_folder | :link | :not_file => "That's a folder, a link or a pipe, and not a plain file."
+    else => "Its file couldn't be read."
+  }
+}
+
+fn for_misprint(misprint: Misprint) -> Text {
+  match misprint {
+    :not_text => "Its file isn't UTF-8 text."
+    :row_count(rows) => "The map needs {basins.height} rows and then a blank line, but has {rows}."
+    :row_length(row, squares) => "Row {row} needs {basins.width} squares, but has {squares}."
+    :unknown_symbol(row) => "Row {row} has a square that isn't . # % > @ or A to D."
+    :bad_line(line) => "Line {line} should be a flower, such as A thin W2 E1."
+    :no_line(name) => "{name} is on the map, but its line is missing."
+    :two_lines(name) => "{name} has more than one line."
+    :no_saucer(name) => "{name} has a line, but isn't on the map."
+  }
+}
+
+pub fn for_flaw(flaw: Flaw) -> Text {
+  match flaw {
+    :beetle_count => "There has to be just one beetle, @."
+    :leaf_count => "There has to be just one leaf, >."
+    :too_many_flowers => "There are at most four flowers, A to D."
+    :letter_twice(name) => "{name} is on the map more than once."
+    :crease_count(name) => "{name} has to have 1 to {design.max_creases} creases."
+    :wrong_turns(name, paper) => {
+      link = if paper.slowest == paper.quickest + 1 { "or" } else { "to" }
+      "{name} is {paper.name}, so a crease takes {paper.quickest} {link} {paper.slowest} turns."
+    }
+    :folded_earlier(name, side) =>
+      "{name}'s {side.name} would repeat, but not straight after itself."
+  }
+}
