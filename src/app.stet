@@ -5,7 +5,9 @@ import ./bests { Bests, Course }
 import ./hint { Hint }
 import ./pond { Move, Refusal }
 import ./rated { Rated, Trouble }
+import ./sheet
 import ./shelf { Listed }
+import ./workshop { Workshop }
 
 // The answer to the player's last key, if that didn't change the pond, or trouble at the start.
 pub type Notice =
@@ -40,6 +42,8 @@ pub type App {
   pub readonly pars: Map<Text, Int> = Map(),
   pub readonly notice: Notice? = none,
   pub dialog: Dialog? = none,
+  // While this is open, the crossing waits behind it.
+  pub workshop: Workshop? = none,
 }
 
 pub fn App.new() -> App {
@@ -221,4 +225,9 @@ pub fn App.next_basin(self) -> Size? {
 pub fn App.go_on(edit self) {
   if @attempt.pond.outcome() is not :crossed { return }
   if @next_basin() is some(index) { @start_basin(index) } else { @list_basins() }
+}
+
+pub fn App.open_workshop(edit self) {
+  made = sheet.read(@basin().plan) catch _ { panic("a basin breaks the workshop's rules") }
+  @workshop = Workshop(made)
 }

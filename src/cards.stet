@@ -6,7 +6,9 @@ import ./palette
 import ./pond { Pond }
 
 // The cards keep the order that they have at the `start`, and stay when their flowers have sunk.
-pub fn show(start: Pond, pond: Pond) {
+// `chosen` is a flower's name and the index of a crease to underline, or of the place for a new
+// one.
+pub fn show(start: Pond, pond: Pond, chosen: (Char, Size)? = none) {
   for dry in start.dry {
     bud = dry.bud.value
     if pond.dry.has(dry) {
@@ -20,6 +22,10 @@ pub fn show(start: Pond, pond: Pond) {
     } else {
       card(bud, "sunk", bud.creases.map(crease => spent_fold(crease)))
     }
+
+    ui.label(
+      if chosen is some((name, index)) and name == bud.name { underline(bud, index) } else { "" }
+    )
   }
 }
 
@@ -29,7 +35,10 @@ fn card(bud: Bud, state: Str, folds: List<Run>) {
   var row: List<Run> = [Run { text: "   " }]
   for fold in folds { row += [Run { text: " " }, fold] }
   ui.styled_text(row, wraps: false)
-  ui.label("")
+}
+
+fn underline(bud: Bud, index: Size) -> Text {
+  " ".repeat(4 + 3 * index) + if index < bud.creases.size { "▔▔" } else { "+" }
 }
 
 fn plain_fold(crease: Crease, turns: Int) -> Run { Run { text: "{crease.side.arrow}{turns}" } }

@@ -86,6 +86,13 @@ pub fn draw(attempt: Attempt) -> Frame {
   frame
 }
 
+// The cursor takes only the corners of its tile, which no label uses.
+pub fn draw_with_cursor(attempt: Attempt, cursor: Square) -> Frame {
+  var frame = draw(attempt)
+  stamp(edit frame, cursor, ["┏   ┓", "", "┗   ┛"], palette.ink.on(palette.pollen, bold: true))
+  frame
+}
+
 // Stones differ a little, so that a path reads as separate squares.
 fn stone_tint(square: Square) -> Tint {
   palette.stone.mixed_with(palette.water, (square.x + square.y * 2).floor_mod(3) * 12)

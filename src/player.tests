@@ -23,6 +23,15 @@ pub fn Window.heading(edit self) -> Text { squeeze(@press("").lines()[0]) }
 
 pub fn Window.news(edit self) -> Text { copy @press("").lines()[22].trim() }
 
+// Returns the creases on a card. The first card's place is 0.
+pub fn Window.card(edit self, place: Int) -> Text {
+  beside_picture(@press("").lines()[3 + 3 * place])
+}
+
+pub fn beside_picture(line: Str) -> Text {
+  squeeze(line.pad_end(80).char_list()[57..].map(char => "{char}").join(""))
+}
+
 fn squeeze(line: Str) -> Text { line.words().list().join(" ") }
 
 // Returns the rows that the list shows after the fifteen, and closes it again.

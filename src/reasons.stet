@@ -1,6 +1,7 @@
-// Says why a player's basin is refused. Each reason fits on the line of news, even after a title.
+// Says why a player's basin or an edit is refused. Each reason fits on the line of news.
 import system { FsError }
 import ./basins
+import ./bench { Refusal }
 import ./design { Flaw }
 import ./rated { Trouble }
 import ./sheet { Misprint }
@@ -40,7 +41,17 @@ fn for_misprint(misprint: Misprint) -> Text {
   }
 }
 
-pub fn for_flaw(flaw: Flaw) -> Text {
+pub fn for_refusal(refusal: Refusal) -> Text {
+  match refusal {
+    :flaw(flaw) => for_flaw(flaw)
+    :covers_beetle => "The beetle can't be painted over. Put it somewhere else first."
+    :covers_leaf => "The leaf can't be painted over. Put it somewhere else first."
+    :no_flower => "Move the cursor onto a flower first."
+    :no_crease => "The new crease needs a side first: N, E, S or W."
+  }
+}
+
+fn for_flaw(flaw: Flaw) -> Text {
   match flaw {
     :beetle_count => "There has to be just one beetle, @."
     :leaf_count => "There has to be just one leaf, >."

@@ -4,6 +4,7 @@ import ./bests
 import ./grid { Square }
 import ./samples { scored }
 import ./solver
+import ./basins
 
 // The bests are saved on a disk in memory.
 with Env = FakeEnv { vars: Map.of_pairs([("HOME", "/home/ada")]) },

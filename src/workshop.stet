@@ -1,0 +1,52 @@
+// A visit to the workshop: the design, the edits that can be taken back, and what's being asked.
+import ./bench { Bench, Edit, Refusal }
+import ./design { Design }
+import ./grid { Side }
+
+pub type Question = leave | quit
+
+// The answer to the player's last key, if that was refused.
+pub type Notice = refused(Refusal)
+
+pub type Workshop {
+  pub readonly bench: Bench,
+  // The bench as it was before each edit, oldest first. They're frozen since the App is copied at
+  // every key.
+  pub readonly past: List<Frozen<Bench>> = [],
+  pub notice: Notice? = none,
+  pub question: Question? = none,
+}
+
+pub fn Workshop.new(take made: Design) -> Workshop { Workshop { bench: Bench(made) } }
+
+pub fn Workshop.has_edits(self) -> Bool { not @past.is_empty() }
+
+pub fn Workshop.apply(edit self, change: Edit) {
+  next = @bench.edited(change) catch refusal {
+    @notice = :refused(refusal)
+    return
+  }
+
+  @notice = none
+  if next.made != @bench.made { @past.push(Frozen.of(replace(edit @bench, next))) }
+}
+
+pub fn Workshop.undo(edit self) {
+  if @past.pop() is some(last) { @bench = last.value }
+  @notice = none
+}
+
+pub fn Workshop.move_cursor(edit self, side: Side) {
+  @bench.move_cursor(side)
+  @notice = none
+}
+
+pub fn Workshop.choose_next_crease(edit self) {
+  @notice = none
+  @bench.choose_next_crease() catch refusal { @notice = :refused(refusal) }
+}
+
+pub fn Workshop.choose_new_crease(edit self) {
+  @notice = none
+  @bench.choose_new_crease() catch refusal { @notice = :refused(refusal) }
+}
