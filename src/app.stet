@@ -6,7 +6,7 @@ import ./hint { Hint }
 import ./pond { Move, Refusal }
 import ./rated { Rated, Trouble }
 import ./sheet
-import ./shelf { Listed }
+import ./shelf { Listed, Taken, Title }
 import ./workshop { Workshop }
 
 // The answer to the player's last key, if that didn't change the pond, or trouble at the start.
@@ -230,4 +230,23 @@ pub fn App.go_on(edit self) {
 pub fn App.open_workshop(edit self) {
   made = sheet.read(@basin().plan) catch _ { panic("a basin breaks the workshop's rules") }
   @workshop = Workshop(made)
+}
+
+// Saves the workshop's basin and starts it, or else has the workshop say why not. `agreed` is the
+// title of the basin that the player has agreed to replace.
+pub fn App.keep(edit self, title: Title, agreed: Text?) {
+  edit workshop = @workshop else return
+  workshop.question = none
+  rated = Rated.keep(title, workshop.bench.made, agreed) catch e {
+    match e {
+      Taken(taken) => workshop.question = :replace(title, taken.title)
+      Trouble(trouble) => workshop.notice = :unplayable(trouble)
+      else => workshop.notice = :not_saved
+    }
+
+    return
+  }
+
+  @workshop = none
+  @start_own(rated)
 }

@@ -8,10 +8,11 @@ import terminal
 import extra/term_ui as ui
 import ./app { App }
 import ./bests
+import ./shelf
 import ./view
 
-// Nothing else writes a file, so nothing else can lose a best.
-claim never uses files except [files.read, bests.save]
+// Nothing else writes a file, so nothing else can lose a best or a basin.
+claim never uses files except [files.read, bests.save, shelf.keep]
 
 // Walk a beetle across a basin of paper flowers, which unfold once they're wet.
 data Options is cli.Cli {}

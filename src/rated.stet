@@ -5,7 +5,7 @@ import ./basins { Basin }
 import ./design { Design, Flaw }
 import ./plan
 import ./sheet { Misprint }
-import ./shelf { Title }
+import ./shelf { Taken, Title }
 import ./solver
 
 pub type Trouble =
@@ -38,4 +38,16 @@ pub fn Rated.load(name: Str) -> Rated fails Trouble {
   }
 
   Rated.of(title, made)
+}
+
+// Saves the basin once it has a par. `agreed` is as in `shelf.keep`.
+pub fn Rated.keep(title: Title, made: Design, agreed: Text?) -> Rated {
+  // The save checks this too, but the player shouldn't wait for a search before being asked.
+  if shelf.namesake(title) is some(existing) and agreed != existing {
+    fail Taken { title: existing }
+  }
+
+  rated = Rated.of(title, made)
+  shelf.keep(title, made, agreed)
+  rated
 }

@@ -2,11 +2,17 @@
 import ./bench { Bench, Edit, Refusal }
 import ./design { Design }
 import ./grid { Side }
+import ./rated { Trouble }
+import ./shelf { Title }
 
-pub type Question = leave | quit
+pub type Question =
+  | leave
+  | quit
+  | title(draft: Text, was_refused: Bool)
+  | replace(title: Title, existing: Text)
 
 // The answer to the player's last key, if that was refused.
-pub type Notice = refused(Refusal)
+pub type Notice = refused(Refusal) | unplayable(Trouble) | not_saved
 
 pub type Workshop {
   pub readonly bench: Bench,

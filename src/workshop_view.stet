@@ -11,7 +11,8 @@ import ./picture
 import ./plan
 import ./reasons
 import ./sheet
-import ./workshop { Workshop }
+import ./shelf { Title }
+import ./workshop { Notice, Question, Workshop }
 
 // All but the flower's are the symbols of a basin's file.
 table brush_key(brush: Brush) -> Char {
@@ -44,16 +45,20 @@ pub fn show(workshop: Workshop) {
 
   layout.show_news(_ => latest_news(workshop))
   layout.show_keys(
-    [("←↑→↓", "move"), ("p", "change paper"), ("u", "undo"), ("Esc", "leave"), ("q", "quit")],
+    [
+      ("←↑→↓", "move"),
+      ("p", "change paper"),
+      ("u", "undo"),
+      ("Enter", "keep"),
+      ("Esc", "leave"),
+      ("q", "quit"),
+    ],
     indent: " ",
   )
 }
 
 fn latest_news(workshop: Workshop) -> News {
-  if workshop.notice is some(:refused(refusal)) {
-    return News { text: reasons.for_refusal(refusal), mood: :warning }
-  }
-
+  if workshop.notice is some(notice) { return News { text: explain(notice), mood: :warning } }
   folding = workshop.bench.flower()
     else return News { text: "Paint the square at the cursor, or move onto a flower to fold it." }
   number = workshop.bench.crease + 1
@@ -63,6 +68,14 @@ fn latest_news(workshop: Workshop) -> News {
     } else {
       "Press a capital N, E, S or W to give {folding.name} a last crease on that side."
     },
+  }
+}
+
+fn explain(notice: Notice) -> Text {
+  match notice {
+    :refused(refusal) => reasons.for_refusal(refusal)
+    :unplayable(trouble) => "{reasons.for_trouble(trouble)} The basin wasn't kept."
+    :not_saved => "The basin couldn't be saved."
   }
 }
 
@@ -89,6 +102,7 @@ pub fn handle_keys(edit app: App) {
   if ui.is_pressed(:tab) { workshop.choose_next_crease() }
   if ui.is_pressed(:char('+')) { workshop.choose_new_crease() }
   if ui.is_pressed(:char('u')) or ui.is_pressed(:backspace) { workshop.undo() }
+  if ui.is_pressed(:enter) { workshop.question = :title("", false) }
   if ui.is_pressed(:escape) {
     if workshop.has_edits() { workshop.question = :leave } else { app.workshop = none }
   }
@@ -109,19 +123,37 @@ pub fn show_question(edit app: App) {
       app.workshop = none
     }
     :quit => if confirm(edit app, "Quit, and lose your edits?") { ui.quit() }
+    :title(draft, was_refused) => ask_for_title(edit app, draft, was_refused)
+    :replace(title, existing) => {
+      question = "Replace your basin “{existing}”?"
+      if confirm(edit app, question, if_not: :title("", false)) { app.keep(title, existing) }
+    }
   }
 }
 
+fn ask(edit app: App, take question: Question?) {
+  if edit app.workshop is some(workshop) { workshop.question = question }
+}
+
+fn ask_for_title(edit app: App, take draft: Text, was_refused: Bool) {
+  ui.dialog("title", "Keep this basin", gap: 1, () => {
+    ui.label("What's its title?")
+    is_entered = ui.text_input("title", edit draft)
+    ask(edit app, :title(draft, was_refused or is_entered))
+    if is_entered and Title.of(draft) is some(title) { app.keep(title, none) }
+    if was_refused { ui.text(reasons.for_trouble(:bad_title)) }
+    if ui.is_pressed(:escape) { ask(edit app, none) }
+    ui.label("enter keep  escape back")
+  })
+}
+
 // Returns true at a yes. Enter is no answer, since it may still be held down.
-fn confirm(edit app: App, question: Str) -> Bool {
+fn confirm(edit app: App, question: Str, if_not: Question? = none) -> Bool {
   var is_agreed = false
   ui.dialog("question", "Workshop", gap: 1, () => {
     ui.text(question)
     is_agreed = ui.is_pressed(:char('y'), help: "yes")
-    if ui.is_pressed(:char('n'), help: "no") or ui.is_pressed(:escape) {
-      if edit app.workshop is some(workshop) { workshop.question = none }
-    }
-
+    if ui.is_pressed(:char('n'), help: "no") or ui.is_pressed(:escape) { ask(edit app, if_not) }
     if ui.is_pressed(:char('q')) { quit(edit app) }
     ui.key_help()
   })

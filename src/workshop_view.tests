@@ -37,9 +37,10 @@ test "each of the fifteen is drawn as in play, with the cursor and all of the ke
   }
 
   expect changed == "┏┓┗┛".char_list() and not screen.contains("…")
-  expect [". water", "# stone", "% reeds", "> leaf", "@ beetle", "f flower", "+ add", "q quit"].all(
-    key => screen.contains(key)
-  )
+  expect [
+    ". water", "# stone", "% reeds", "> leaf", "@ beetle", "f flower", "+ add", "Enter keep",
+    "q quit",
+  ].all(key => screen.contains(key))
 }
 
 test "the keys that are shown paint and fold" {

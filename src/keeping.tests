@@ -1,0 +1,133 @@
+// Keeps basins from the workshop, by its keys.
+import system { FakeDisk, FakeEnv }
+import ./basins
+import ./player { Window, escape, folder }
+import ./samples { one_step, side_step }
+
+with Env = FakeEnv { vars: Map.of_pairs([("HOME", "/home/ada")]) },
+  Fs, Disk, FileInfo, FileControl = FakeDisk.new()
+
+fn file(title: Str) -> Text? {
+  Fs.files.get("{folder}/{title}.txt").map(bytes => bytes.utf8_lossy())
+}
+
+fn cross_quick() -> Window {
+  var window = Window()
+  window.press("edd1\rQuick\r")
+  expect window.heading() == "Paper Lily Crossing · Quick Turn 0 · Par 10"
+  expect window.press("dd ddddddd").contains("Across in 10 turns!")
+  window
+}
+
+test "a kept basin is started, and is there in the next sitting, after the fifteen" {
+  _ = cross_quick()
+  expect file("Quick") == basins.all[0].plan.replace("W2", "W1") + "\n"
+  var window = Window()
+  expect window.heading().contains("1. First Fold") and window.card(0) == "←2 ↑1 ↓1 →1"
+  expect window.press("b").contains("0 of 15 crossed")
+  window.press(escape)
+  expect window.own_rows() == ["Quick best 10"]
+  window.pick(16)
+  expect window.own_rows() == ["Quick par 10 best 10 ★"]
+}
+
+test "a changed basin is another basin, and changing it back brings its best back" {
+  var window = cross_quick()
+  window.press("eddp")
+  expect window.card(0) == "←3 ↑3 ↓3 →3"
+  expect window.press("\rquick\r").contains("Replace your basin “Quick”?")
+  window.press("y")
+  expect window.heading() == "Paper Lily Crossing · quick Turn 0 · Par 18"
+  expect window.own_rows() == ["quick par 18"]
+  window.press("eddp")
+  expect window.card(0) == "←2 ↑2 ↓2 →2"
+  window.press("1\t1\t1\t1\rAgain\r")
+  expect window.own_rows() == ["Again par 10 best 10 ★", "quick par 18"]
+}
+
+test "a basin with no way across isn't kept, and the workshop stays as it was" {
+  var window = Window()
+  window.press("edd\t\t\tx")
+  bench = window.app.workshop?.bench
+  window.press("\rShort\r")
+  expect window.news() == "There's no way across. The basin wasn't kept."
+  expect Fs.changes_tried == 0 and window.app.workshop?.bench == bench
+  window.press("u")
+  expect window.card(0) == "←2 ↑1 ↓1 →1"
+  window.press("\rShort\r")
+  expect window.heading() == "Paper Lily Crossing · Short Turn 0 · Par 11"
+}
+
+test "a basin that's too hard to tell isn't kept, even in place of one that was agreed" {
+  set_time_limit(120s)
+  open = samples.walled_in.replace("....#@#....", "....#@#>...").replace("%>", "%%")
+  Fs.write_file("{folder}/Hard.txt", open)
+  var window = Window()
+  window.pick(16)
+  window.press("edddddsss>wwwaaa.\rHard\ry")
+  expect window.news()
+    == "It's too hard to tell whether this can be crossed. The basin wasn't kept."
+  expect Fs.changes_tried == 0 and file("Hard") == open
+}
+
+test "if saving fails, the game says so, and the basin can be kept later" {
+  var window = Window()
+  Fs.free_bytes = 0
+  window.press("edd1\rQuick\r")
+  expect window.news() == "The basin couldn't be saved." and window.card(0) == "←1 ↑1 ↓1 →1"
+  expect Fs.files.is_empty()
+  Fs.free_bytes = 1_000_000
+  expect window.press("\rQuick\r").contains("Turn 0 · Par 10")
+}
+
+test "a title that breaks the rule is refused, and Escape goes back to the workshop" {
+  var window = Window()
+  edited = window.press("edd1")
+  title = each("", " a", "a ", "x".repeat(18), "../bests", "é")
+  expect window.press("\r{title}\r").contains("A title has 1 to 17 English letters")
+  expect window.press(escape) == edited and Fs.changes_tried == 0
+}
+
+test "a title may have the workshop's keys in it, or be one of the fifteen's" {
+  title = each("qu yx-1 NESW fade", "First Fold")
+  var window = Window()
+  window.press("edd1\r{title}\r")
+  expect window.heading() == "Paper Lily Crossing · {title} Turn 0 · Par 10"
+  window.pick(1)
+  expect window.heading() == "Paper Lily Crossing · 1. First Fold Turn 0 · Par 11"
+}
+
+test "only y replaces a basin, or even a file that isn't one" {
+  contents = each(side_step, "rubbish")
+  Fs.write_file("{folder}/Mine.txt", contents)
+  var window = Window()
+  expect window.press("edd1\rMINE\r\r\r ").contains("Replace")
+  expect window.press(each("n", escape)).contains("What's its title?")
+  expect file("Mine") == contents and Fs.changes_tried == 0
+}
+
+test "keeping the current basin again is a restart, and keeping another forgets the crossing" {
+  Fs.write_file("{folder}/Mine.txt", one_step)
+  var window = Window()
+  window.pick(16)
+  (keys, turn) = each(("\rMine\ry", 2), ("s#\rMine\ry", 0), ("\rOther\r", 0))
+  expect window.press("  e{keys}").contains("Turn 0 ·")
+    and window.press("u").contains("Turn {turn} ·")
+}
+
+test "two windows don't replace each other's basins unasked, and both list them" {
+  var first = Window(), second = Window()
+  first.press("e")
+  second.pick(8)
+  second.press("e\rMine")
+  first.press("\rMine\r")
+  expect second.press("\r").contains("Replace your basin “Mine”?")
+  second.press("nYours\r")
+  expect first.own_rows() == ["Mine par 11", "Yours"]
+    and second.own_rows() == ["Mine", "Yours par 11"]
+  expect file("Mine") == basins.all[0].plan + "\n" and file("Yours") == basins.all[7].plan + "\n"
+  first.pick(17)
+  second.pick(16)
+  expect first.heading().ends_with("Yours Turn 0 · Par 11")
+  expect second.heading().ends_with("Mine Turn 0 · Par 11")
+}
