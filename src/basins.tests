@@ -35,30 +35,8 @@ test "after the first three basins, the shortest way across takes a shove" {
   expect (shoves > 0) == (index >= 3)
 }
 
-// Searches the plain model a turn at a time, and so doesn't depend on the solver.
-fn fewest_turns(start: Game) -> Int? {
-  var reached: List<Game> = [start], seen = Set<Text>(), turns = 0
-  while not reached.is_empty() {
-    turns += 1
-    for game in replace(edit reached, []) {
-      for letter in "NESW.".bytes {
-        var next = game
-        if next.play(letter) is not none { continue }
-        if next.is_across() { return turns }
-        if seen.add(
-          "{next.model.rider} {next.model.sketches} {next.dry.map(sketch => sketch.name)}"
-        ) {
-          reached.push(next)
-        }
-      }
-    }
-  }
-
-  none
-}
-
 test "the plain model agrees with every par" {
   set_time_limit(120s)
   basin = all[each(0..all.size)]
-  expect fewest_turns(Game(basin.plan)) == basin.par
+  expect plain.fewest_turns(Game(basin.plan)) == basin.par
 }

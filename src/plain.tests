@@ -202,3 +202,25 @@ fn random_folds(edit rng: random.Rng) -> Text {
 
   folds
 }
+
+// Searches the plain model a turn at a time, and so doesn't depend on the solver.
+pub fn fewest_turns(start: Game) -> Int? {
+  var reached: List<Game> = [start], seen = Set<Text>(), turns = 0
+  while not reached.is_empty() {
+    turns += 1
+    for game in replace(edit reached, []) {
+      for letter in "NESW.".bytes {
+        var next = game
+        if next.play(letter) is not none { continue }
+        if next.is_across() { return turns }
+        if seen.add(
+          "{next.model.rider} {next.model.sketches} {next.dry.map(sketch => sketch.name)}"
+        ) {
+          reached.push(next)
+        }
+      }
+    }
+  }
+
+  none
+}

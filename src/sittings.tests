@@ -100,3 +100,24 @@ test "the game says when it can't read the bests, plays on, and leaves the file 
     expect read_file(bests_file) == "rubbish"
   })
 }
+
+test "of two windows that keep one title at once, one gets it and the other asks" with scenarios {
+  at_home(() => {
+    first = open_on("1. First Fold")
+    second = open_on("1. First Fold")
+    press(first, "e\rMine", "Mine")
+    press(second, "edd1\rmine", "mine")
+    games = [first, second]
+    simulate(only: [], () => {
+      for game in games { game.type_text("\r") }
+      expect becomes_true(10s, () => games.any(game => screen_of(game).contains("Turn 0")))
+      expect becomes_true(10s, () => games.any(game => screen_of(game).contains("Replace your")))
+    })
+
+    kept = ["Mine", "mine"].map(
+      title => read_file("/home/ada/.local/share/paper-lily/basins/{title}.txt")
+    )
+    expect (kept[0] is not none) == screen_of(first).contains("Turn 0 · Par 11")
+    expect (kept[1] is not none) == screen_of(second).contains("Turn 0 · Par 10")
+  })
+}

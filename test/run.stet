@@ -18,7 +18,9 @@ fn wait_for(terminal: net.Conn, edit screen: tui.Pane, text: Str) {
 }
 
 // Starts the game, waits for it to show `opening`, types `keys`, waits for `outcome` and quits.
-fn play(opening: Str, keys: Str, outcome: Str) {
+// Returns how long it took to get to the outcome.
+fn play(opening: Str, keys: Str, outcome: Str) -> ignorable Duration {
+  started = Clock.monotonic()
   program = settings.program("PROGRAM") else panic("PROGRAM isn't set")
   options = exec.Start {
     input: :terminal,
@@ -36,16 +38,69 @@ fn play(opening: Str, keys: Str, outcome: Str) {
   wait_for(terminal, edit screen, opening)
   terminal.add(keys.bytes)
   wait_for(terminal, edit screen, outcome)
+  taken = Clock.monotonic() - started
   terminal.add("q".bytes)
 
   // Read to the end, since it can't end while the terminal's buffer is full.
   while tasks.limit_waits(10s, () => terminal.next()) is not none {}
   if not exec.wait_for_end(child) is :exited(0) { panic("it didn't end cleanly") }
+  taken
+}
+
+const basins: Path = "data/paper-lily/basins"
+
+// It has over two million positions, and its leaf is walled in.
+const walled_in = """
+  ...........
+  ...........
+  ....A#B....
+  ....#@#....
+  ....C#D....
+  .........%%
+  .........%>
+
+  A thick W3 N3 E3 S3
+  B thick E3 N3 W3 S3
+  C thick W3 S3 E3 N3
+  D thick E3 S3 W3 N3
+  """
+
+// Picks the last basin in the list.
+const pick_last = "b\x1b[F\r"
+
+fn play_own_basins() {
+  play(
+    "2. Which Way?",
+    "b\x1b[A\redd1\rQuick\rdd ddddddd",
+    "Across in 10 turns! That can't be beaten.",
+  )
+  for number in 0..200 {
+    io.save("{basins}/Walled {number}.txt", walled_in, durable: false)
+  }
+
+  if play("2. Which Way?", "b", "Quick                     best 10") > 1s {
+    panic("the list is slow")
+  }
+
+  if play("2. Which Way?", pick_last, "too hard to tell") > 5s { panic("the search is slow") }
+
+  // None of these may hang the game, or lead it to the bests.
+  file_details.make_pipe("{basins}/X pipe.txt", 0x180)
+  play("2. Which Way?", pick_last, "X pipe: That's a folder, a link or a pipe")
+  io.open_to_write("{basins}/Y huge.txt").resize(1 << 33)
+  play("2. Which Way?", pick_last, "Y huge: Its file is over 64 KB")
+  io.remove("{basins}/Y huge.txt")
+  file_details.make_symlink("../bests.json", "{basins}/Z link.txt")
+  play("2. Which Way?", pick_last, "Z link: That's a folder, a link or a pipe")
+  play("2. Which Way?", "e\rZ link\ry", "The basin couldn't be saved.")
+  play("2. Which Way?", "e\rX pipe\ry", "The basin couldn't be saved.")
+  play("2. Which Way?", "b", "Quick                     best 10")
 }
 
 fn main() {
   play("◂A▸", "dd  ddddddd", "Across in 11 turns! That can't be beaten.")
   play("2. Which Way?", "b", "1 of 15 crossed")
+  play_own_basins()
 
   // A named pipe in the file's place mustn't hang the game.
   io.remove("data/paper-lily/bests.json")

@@ -1,0 +1,55 @@
+import random
+import ./attempt { Attempt }
+import ./bench { Bench, Brush, Edit }
+import ./grid { Side }
+import ./hint
+import ./picture
+import ./plain { Game }
+
+// Returns one of the fifteen, after some random work on it.
+fn random_design(edit rng: random.Rng) -> Design {
+  var bench = Bench(sheet.read(basins.all[rng.below(10)].plan) catch _ { panic("it's unsound") })
+  for _ in 0..rng.below(120) {
+    side = Side.all[rng.below(4)]
+    change: Edit = match rng.below(12) {
+      0 => :paint(Brush.all[rng.below(Brush.all.size)])
+      1 => :refold(:change_paper)
+      2 => :refold(:set_side(side))
+      3 => :refold(:set_turns(1 + rng.below(5)))
+      else => {
+        bench.move_cursor(side)
+        continue
+      }
+    }
+
+    bench = bench.edited(change) catch _ { continue }
+  }
+
+  bench.made
+}
+
+test "a player's basin has the plain model's par, or no way across, and its hints keep to that" {
+  set_time_limit(120s)
+  var rng = random.new(7), crossed = 0, hopeless = 0
+  for _ in 0..120 {
+    made = random_design(edit rng)
+    expected = plain.fewest_turns(Game(sheet.write(made)))
+    rated = Rated.of("Mine", made) catch trouble {
+      expect trouble == :no_way_across and expected is none
+      hopeless += 1
+      continue
+    }
+
+    expect expected == rated.basin.par and sheet.read(rated.basin.plan) == made
+    var attempt = Attempt.new(rated.basin.start())
+    while hint.for_attempt(attempt) is some(:play(move, _)) {
+      attempt.play(move)
+      _ = picture.draw(attempt)
+    }
+
+    expect attempt.pond.outcome() == :crossed and attempt.turns.size == expected
+    crossed += 1
+  }
+
+  expect crossed > 20 and hopeless > 20
+}
