@@ -95,8 +95,16 @@ fn merge(theirs: Bests, ours: Bests) -> Bests {
     result.get(course) == better(theirs.get(course), ours.get(course))
   }
 
+  Bests {
+    turns_by_basin: keep_fewer(theirs.turns_by_basin, ours.turns_by_basin),
+    turns_by_plan: keep_fewer(theirs.turns_by_plan, ours.turns_by_plan),
+  }
+}
+
+fn keep_fewer<K: Key + Copy>(theirs: Map<K, Size>, ours: Map<K, Size>) -> Map<K, Size> {
+  claim every key: K { result.get(key) == better(theirs.get(key), ours.get(key)) }
+
   var kept = theirs
-  for index, turns in ours.turns_by_basin { kept.record(:built_in(index), turns) }
-  for text, turns in ours.turns_by_plan { kept.record(:plan(text), turns) }
+  for key, turns in ours { kept[key] = min(turns, kept.get(key) else turns) }
   kept
 }
