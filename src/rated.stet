@@ -16,10 +16,19 @@ pub type Trouble =
   | no_way_across
   | too_hard
 
-// Only a search makes one, so its par is never a guess.
 pub type Rated { pub readonly basin: Frozen<Basin> }
+  // It can be crossed in its par, and no faster.
+  claim has_true_par(@basin.value)
+
+spec fn has_true_par(basin: Basin) -> Bool { solver.is_par(basin.start(), basin.par) }
 
 pub fn Rated.of(title: Title, made: Design) -> Rated fails Trouble {
+  claim if succeeds {
+    result.basin.title == title and result.basin.plan == sheet.write(made)
+  }
+
+  claim if fails Trouble.no_way_across { solver.is_hopeless(plan.parse(sheet.write(made))) }
+
   text = sheet.write(made)
   found = solver.shortest_route(plan.parse(text)) catch solver.TooHard {} { fail Trouble.too_hard }
   route = found else fail Trouble.no_way_across
