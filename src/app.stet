@@ -145,6 +145,7 @@ pub fn App.ask_for_hint(edit self) {
 // Starting the current basin is a restart, which can be undone.
 fn App.start(edit self, take choice: Choice) {
   claim @current == choice and @attempt.turns.is_empty()
+  claim @attempt.pond == choice.basin().start()
   claim if choice != old @current {
     @discarded.is_empty()
   } else if (old @attempt).turns.is_empty() {
@@ -176,8 +177,16 @@ fn App.start_own(edit self, take rated: Rated) {
   @start(:own(rated))
 }
 
+spec fn App.has_crossing_of(self, other: App) -> Bool {
+  @current == other.current and @attempt == other.attempt and @discarded == other.discarded
+}
+
 // Starts the player's basin that's listed under this title, or else says why it can't.
 pub fn App.pick_own(edit self, title: Str) {
+  // Whatever the file holds, it costs no best, and a refusal leaves the crossing alone.
+  claim @best == old @best
+  claim @notice is none or @has_crossing_of(old self)
+
   rated = Rated.load(title) catch trouble {
     @notice = :unplayable(title, trouble)
     @dialog = none
@@ -235,6 +244,20 @@ pub fn App.open_workshop(edit self) {
 // Saves the workshop's basin and starts it, or else has the workshop say why not. `agreed` is the
 // title of the basin that the player has agreed to replace.
 pub fn App.keep(edit self, title: Title, agreed: Text?) {
+  // Unless the basin is kept, the workshop and the crossing behind it stay as they were.
+  claim @best == old @best
+  claim if @workshop is some(now) {
+    @has_crossing_of(old self)
+      and old @workshop is some(was)
+      and now.bench == was.bench
+      and now.past == was.past
+  }
+
+  // The workshop only closes once its basin has been saved.
+  claim if old @workshop is some(was) and @workshop is none {
+    any shelf.keep(_, made, _) returned _ { made == was.bench.made }
+  }
+
   edit workshop = @workshop else return
   workshop.question = none
   rated = Rated.keep(title, workshop.bench.made, agreed) catch e {

@@ -27,9 +27,36 @@ pub type Flaw =
 
 // The tiles go row by row, from the top left.
 pub type Design { pub readonly tiles: List<Tile> }
+  claim keeps_rules(@tiles)
+
+// The workshop's rules, with their own numbers, so that they share nothing with the checks below.
+spec fn keeps_rules(tiles: [Tile]) -> Bool {
+  tiles.size == 77
+    and tiles.count(tile => tile is :beetle) == 1
+    and tiles.count(tile => tile is :leaf) == 1
+    and every index in 0..tiles.size { is_sound_at(tiles, index) }
+}
+
+spec fn is_sound_at(tiles: [Tile], index: Int) -> Bool {
+  :flower(folding) = tiles[index] else return true
+  folding.name is 'A' | 'B' | 'C' | 'D' and is_well_folded(folding) and every earlier in 0..index {
+    not (tiles[earlier] is :flower(other) and other.name == folding.name)
+  }
+}
+
+spec fn is_well_folded(folding: Folding) -> Bool {
+  1 <= folding.folds.size <= 5 and every index, fold in folding.folds {
+    (if folding.paper is :thin { 1 <= fold.turns <= 2 } else { 3 <= fold.turns <= 5 })
+      and every earlier in 0..index {
+        if folding.folds[earlier].side == fold.side { folding.folds[index - 1].side == fold.side }
+      }
+  }
+}
 
 pub fn Design.of(take tiles: List<Tile>) -> Design {
   require tiles.size == basins.width * basins.height
+  claim succeeds == keeps_rules(tiles)
+  claim if succeeds { result.tiles == tiles }
 
   if tiles.count(tile => tile is :beetle) != 1 { fail Flaw.beetle_count }
   if tiles.count(tile => tile is :leaf) != 1 { fail Flaw.leaf_count }
@@ -51,6 +78,8 @@ pub fn Tile.is_flower(self, name: Char) -> Bool {
 }
 
 fn Folding.check(self) {
+  claim succeeds == is_well_folded(self)
+
   if not 1 <= @folds.size <= max_creases { fail Flaw.crease_count(@name) }
   for index, fold in @folds {
     if not @paper.quickest <= fold.turns <= @paper.slowest { fail Flaw.wrong_turns(@name, @paper) }

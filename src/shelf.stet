@@ -69,6 +69,21 @@ pub fn namesake(title: Title) -> Text? { namesake_in(try open(), title) }
 // `agreed` is the title of the basin that the player has agreed to replace. If there's another in
 // the way, this fails with Taken.
 pub fn keep(title: Title, made: Design, agreed: Text?) {
+  // The only file that it writes over is the one that was agreed. `save_new` never replaces a file.
+  claim before io.Folder.save(path: path) {
+    agreed is some(existing) and path == "{existing}{ending}"
+  }
+
+  claim before io.Folder.rename { io.Folder.save returned _ }
+  claim never uses files except [
+    files.read,
+    io.Folder.open_or_create,
+    io.Folder.lock,
+    io.Folder.save_new,
+    io.Folder.save,
+    io.Folder.rename,
+  ]
+
   plan = sheet.write(made)
   if sheet.read(plan) != made { panic("the basin wouldn't come back as it was made") }
   name = "{title}{ending}"

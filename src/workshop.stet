@@ -28,6 +28,13 @@ pub fn Workshop.new(take made: Design) -> Workshop { Workshop { bench: Bench(mad
 pub fn Workshop.has_edits(self) -> Bool { not @past.is_empty() }
 
 pub fn Workshop.apply(edit self, change: Edit) {
+  // An edit either changes nothing, or leaves the bench as it was for undo to bring back.
+  claim if @bench.made == old @bench.made {
+    @bench == old @bench and @past == old @past
+  } else {
+    @past == old @past + [Frozen.of(old @bench)]
+  }
+
   next = @bench.edited(change) catch refusal {
     @notice = :refused(refusal)
     return
@@ -38,6 +45,12 @@ pub fn Workshop.apply(edit self, change: Edit) {
 }
 
 pub fn Workshop.undo(edit self) {
+  claim if (old @past).last() is some(last) {
+    @bench == last.value and @past + [last] == old @past
+  } else {
+    @bench == old @bench and @past.is_empty()
+  }
+
   if @past.pop() is some(last) { @bench = last.value }
   @notice = none
 }
