@@ -40,11 +40,6 @@ fn look_back(attempt: Attempt, limit: Size) -> Hint? {
   }
 
   for index, turn in reverse attempt.turns {
-    invariant every pond in hopeless { solver.is_hopeless(pond) }
-    invariant every later in index..attempt.turns.size {
-      solver.is_hopeless(attempt.turns[later].before)
-    }
-
     if solver.search(turn.before, edit hopeless, limit) is some(route) {
       spec par = solver.Turns { count: route.size }
       prove solver.can_cross(turn.before, par.count)

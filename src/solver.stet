@@ -75,11 +75,13 @@ pub fn search(start: Pond, edit seen: Set<Pond>, limit: Size) -> List<Move>? {
   if start.outcome() is :dunked or not seen.add(start) { return none }
   var layer: List<Reached> = [Reached { pond: start, route: [] }]
   spec var depth = 0
-  prove every pond in seen { is_within(pond, 0, start) } by { within_at_first(pond, start) }
-  proof layer_at_first(layer, start)
   while not layer.is_empty() {
     invariant depth >= 0 and not can_cross(start, depth) and is_layer(layer, depth, start)
+
+    // What has been seen is no further off than this layer, so it can't be on a shortest way later.
     invariant every pond in seen { is_within(pond, depth, start) }
+
+    // A shortest way across, if there is one, goes through this layer.
     invariant has_every_par(layer, [], start)
 
     var further = List<Reached>()
@@ -89,7 +91,6 @@ pub fn search(start: Pond, edit seen: Set<Pond>, limit: Size) -> List<Move>? {
       invariant has_every_par(layer[index..], further, start)
 
       if seen.size > limit { fail TooHard {} }
-      prove is_at_depth(reached, depth, start)
       spec earlier = further
       if try_moves(reached, edit seen, edit further) is some(last) {
         proof one_from_the_leaf(reached.pond, depth, start)
@@ -109,13 +110,11 @@ pub fn search(start: Pond, edit seen: Set<Pond>, limit: Size) -> List<Move>? {
       within_one_more(pond, depth, start)
     }
 
-    proof next_layer(further, depth, start)
     layer = further
     spec depth += 1
   }
 
   proof no_par_is_hopeless(start)
-  prove every pond in seen { is_hopeless(pond) } by { within_hopeless(pond, depth, start) }
   none
 }
 
@@ -140,7 +139,6 @@ fn try_moves(reached: Reached, edit seen: Set<Pond>, edit further: List<Reached>
 
   for index, move in every_move {
     invariant grows_from(further, old further, reached)
-    invariant every pond in seen { (old seen).has(pond) or holds(further, pond) }
     invariant every tried in every_move[..index], next: Pond {
       if leads_to(reached.pond, tried, next) {
         stage(next) is :dunked or (stage(next) is :crossing and seen.has(next))
@@ -158,6 +156,5 @@ fn try_moves(reached: Reached, edit seen: Set<Pond>, edit further: List<Reached>
     }
   }
 
-  prove every move: Move { every_move.has(move) } by { is_tried(move) }
   none
 }

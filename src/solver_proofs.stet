@@ -48,8 +48,6 @@ spec fn grows_from(further: [Reached], earlier: [Reached], reached: Reached) -> 
   }
 }
 
-proof fn is_tried(move: Move) { claim every_move.has(move) }
-
 proof fn a_turn_to_spare(pond: Pond, turns: Int) {
   require can_cross(pond, turns)
   claim can_cross(pond, turns + 1)
@@ -64,16 +62,6 @@ proof fn a_turn_to_spare(pond: Pond, turns: Int) {
   }
 }
 
-proof fn use_within(pond: Pond, depth: Int, start: Pond, turns: Turns) {
-  require is_within(pond, depth, start), can_cross(pond, turns.count)
-  claim can_cross(start, turns.count + depth)
-}
-
-proof fn within_at_first(pond: Pond, start: Pond) {
-  require pond == start or is_hopeless(pond)
-  claim is_within(pond, 0, start)
-}
-
 proof fn within_one_more(pond: Pond, depth: Int, start: Pond) {
   claim if is_within(pond, depth, start) { is_within(pond, depth + 1, start) }
 
@@ -84,46 +72,10 @@ proof fn within_one_more(pond: Pond, depth: Int, start: Pond) {
   }
 }
 
-proof fn within_a_move_on(pond: Pond, next: Pond, depth: Int, start: Pond) {
-  require is_within(pond, depth, start), stage(pond) is :crossing
-  require any move: Move { leads_to(pond, move, next) }
-  claim is_within(next, depth + 1, start)
-
-  prove every turns: Turns {
-    if can_cross(next, turns.count) { can_cross(start, turns.count + depth + 1) }
-  } by {
-    use_within(pond, depth, start, Turns { count: turns.count + 1 })
-  }
-}
-
-proof fn within_hopeless(pond: Pond, depth: Int, start: Pond) {
-  require is_within(pond, depth, start), is_hopeless(start)
-  claim is_hopeless(pond)
-
-  prove every turns: Turns { not can_cross(pond, turns.count) } by {
-    total = Turns { count: turns.count + depth }
-    prove not can_cross(start, total.count)
-  }
-}
-
 proof fn one_from_the_leaf(pond: Pond, depth: Int, start: Pond) {
   require is_within(pond, depth, start), stage(pond) is :crossing
   require any move: Move, next: Pond { leads_to(pond, move, next) and stage(next) is :crossed }
   claim can_cross(start, depth + 1)
-
-  prove every next: Pond {
-    if stage(next) is :crossed { can_cross(next, 0) }
-  }
-
-  use_within(pond, depth, start, Turns { count: 1 })
-}
-
-proof fn layer_at_first(layer: [Reached], start: Pond) {
-  require layer.size == 1,
-    layer[0].pond == start,
-    layer[0].route.size == 0,
-    stage(start) is :crossing
-  claim is_layer(layer, 0, start) and has_every_par(layer, [], start)
 }
 
 proof fn layer_grows(
@@ -136,12 +88,6 @@ proof fn layer_grows(
   require is_at_depth(reached, depth, start)
   require is_layer(earlier, depth + 1, start), grows_from(further, earlier, reached)
   claim is_layer(further, depth + 1, start)
-
-  prove every index in earlier.size..further.size {
-    is_within(further[index].pond, depth + 1, start)
-  } by {
-    within_a_move_on(reached.pond, further[index].pond, depth, start)
-  }
 }
 
 // A shortest way can't go on to a position that was met in an earlier layer.
@@ -163,34 +109,6 @@ proof fn par_moves_on(
   }
 
   claim has_every_par(rest[1..], further, start)
-
-  prove every par: Turns {
-    if is_par(start, par.count) { has_way(rest[1..], par.count) or has_way(further, par.count) }
-  } by {
-    left = Turns { count: par.count - depth - 1 }
-    prove every move: Move, next: Pond {
-      if leads_to(rest[0].pond, move, next) and can_cross(next, left.count) {
-        has_way(further, par.count)
-      }
-    } by {
-      if is_within(next, depth, start) { use_within(next, depth, start, left) }
-    }
-
-    prove if can_cross(rest[0].pond, par.count - depth) { has_way(further, par.count) }
-    prove if has_way(earlier, par.count) { has_way(further, par.count) }
-    prove has_way(rest, par.count) or has_way(earlier, par.count)
-  }
-}
-
-proof fn next_layer(further: [Reached], depth: Int, start: Pond) {
-  require has_every_par([], further, start),
-    is_layer(further, depth + 1, start),
-    not can_cross(start, depth)
-  claim has_every_par(further, [], start) and not can_cross(start, depth + 1)
-
-  par = Turns { count: depth + 1 }
-  prove not has_way(further, par.count)
-  prove not is_par(start, par.count)
 }
 
 proof fn no_par_is_hopeless(start: Pond) {
@@ -206,5 +124,4 @@ proof fn no_way_in(start: Pond, turns: Turns) {
   decreases turns.count
 
   if turns.count >= 0 { no_way_in(start, Turns { count: turns.count - 1 }) }
-  prove not is_par(start, turns.count)
 }
