@@ -156,3 +156,17 @@ test "two windows keep each other's bests in players' basins" {
   first = Window()
   expect first.own_rows() == ["One best 1", "Side best 12"]
 }
+
+// D would make a bridge to the leaf, and this player tips it the wrong way.
+test "a hint says when it's too hard to tell, and the crossing goes on" {
+  set_time_limit(120s)
+  copy_in(
+    "Hard",
+    walled_in.replace("%%\n.........%>", "..\n...........").replace("C#D....", "C#D...>"),
+  )
+  var window = Window()
+  window.pick(16)
+  window.press("dsh")
+  expect window.news() == "Hint: it's too hard to tell from here."
+  expect window.press("uh").contains("turns away.)")
+}

@@ -136,3 +136,13 @@ test "whatever keys are pressed, u takes the edits back one by one, and the cros
   window.press("y")
   expect window.app == crossing
 }
+
+test "even a window of one cell can be asked to quit" {
+  var window = Window()
+  window.press("ew.")
+  window.session.resize((1, 1))
+  window.press("q")
+  expect not window.session.has_quit()
+  window.press("y")
+  expect window.session.has_quit()
+}
