@@ -2,7 +2,7 @@
 
 A puzzle for the terminal. A beetle is stranded in a garden basin. Tip folded paper flowers off
 their saucers, and time them so that their opening petals shove each other into a bridge, or a
-ferry, before they sink. There are fifteen basins.
+ferry, before they sink. There are fifteen basins, and a workshop for making more.
 
     stet build
     tmp/main
@@ -18,6 +18,7 @@ It needs a window of at least 80 by 24 with Unicode, and looks best in full colo
 | h | Hint: the next move, or how many turns to undo |
 | Enter | Go on, once you're across |
 | b | Pick any basin, and see your best crossings |
+| e | Open the workshop |
 | ? | Show the rules |
 | q | Quit |
 
@@ -34,11 +35,66 @@ crease at 0 is waiting for room. Par is the fewest turns that a basin can be cro
 
 To cross the first basin, press → twice, Space twice, and → seven times.
 
+## The workshop
+`e` opens it on a copy of the current basin's start. Your crossing waits until you come back.
+
+| Key | What it does |
+|-|-|
+| Arrows, or w a s d | Move the cursor |
+| `.` `#` `%` | Make the square water, stone or reeds |
+| `@` `>` | Move the beetle or the leaf here, leaving a stone behind |
+| f | Put a new flower here |
+| p | Change the flower's paper, which moves each number to the nearest allowed |
+| Tab | Choose the flower's next crease, which is underlined on its card |
+| N E S W, in capitals | Set the chosen crease's side |
+| 1 to 5 | Set its turns |
+| x | Remove it |
+| + and then N, E, S or W | Add a crease at the bottom |
+| u or Backspace | Undo an edit |
+| Enter | Keep the basin, and start it |
+| Escape, q | Leave or quit, asking first if there are edits |
+
+A basin has one beetle and one leaf, which can't be painted over, and at most four flowers, A to D.
+A flower has one to five creases, each taking 1 or 2 turns if it's thin, or 3 to 5 if it's thick. A
+side may repeat only straight after itself. An edit that breaks a rule is refused.
+
+A title has 1 to 17 English letters, digits, hyphens and inner spaces. If one of your basins has it
+already, in any case, the game asks before replacing that one.
+
+### Swapping basins
+Each basin is a text file, `basins/TITLE.txt` in the `paper-lily` folder (see below). Copy one in,
+and it's there after the fifteen the next time that you press `b`. Its par is shown once you've
+picked it.
+
+    %%.......%%
+    %.........%
+    @#A...#....
+    %.....B....
+    %..........
+    %.........%
+    %%....>..%%
+
+    A thin W1 E1
+    B thick N3 S3
+
+That's seven rows of eleven squares, in the workshop's symbols, with a letter for each flower. After
+a blank line, each flower has a line with its paper and its creases from the top down. Windows line
+endings and blank lines at the end are fine, in a file of up to 64 KB. A file that breaks a rule is
+refused when you pick it, with the reason, and left as it is.
+
+### The search's limit
+To find a par or a hint, the game searches up to 400,000 positions. That's the same on every machine,
+and took about a second and 200 MB on ours. None of the fifteen has a tenth as many. If it isn't
+enough, the game says that it's too hard to tell, and a basin with no known par is neither kept nor
+started. Fewer flowers, thinner paper or fewer stones make the search smaller.
+
 ## Your best crossings
-A new best is saved as the beetle reaches the leaf, and the game opens on the first basin that has
-none. They're in `$XDG_DATA_HOME/paper-lily/bests.json`, or in
+A new best is saved as the beetle reaches the leaf, and the game opens on the first of the fifteen
+that has none. In a player's basin, a best belongs to the map and the flowers, whatever the title.
+
+The bests are in `$XDG_DATA_HOME/paper-lily/bests.json`, or in
 `~/.local/share/paper-lily/bests.json` if that variable is unset or empty. To start afresh, quit the
-game in every window, and delete the `paper-lily` folder.
+game in every window, and delete that file. Deleting the whole folder deletes your basins too.
 
 If the game says that it couldn't read the saved bests, it leaves the file alone, and saves nothing
 until you mend or delete it.
@@ -76,8 +132,21 @@ begin at the move that the game is given, and end at the state of the pond, or a
 - A move changes a best only by reaching the leaf, in a basin that had no best or a longer one. That
   basin's best is then the number of turns in this crossing.
 - What a save works out for the file gives each basin the better of the file's best and this
-  sitting's, so none is lost or gets worse. If the file can't be read, the save fails. No other code
-  writes a file.
+  sitting's, so none is lost or gets worse. If the file can't be read, the save fails. Only saving the
+  bests and keeping a basin write files.
+
+**Players' basins**
+- A player's basin that's started can be crossed in its par, and no faster. One that's refused for
+  having no way across has none.
+- A hint's distance to the leaf is the real one. A hint to undo is given only when there's no way
+  across, and gives the fewest turns that bring one back.
+- A basin in the workshop, or read from a file, keeps the rules above on its beetle, leaf, flowers
+  and creases. The check of those rules refuses nothing that keeps them.
+- Each edit that changes the basin can be undone exactly, the latest first.
+- Keeping a basin saves over no file but the one that it's told was agreed. The workshop doesn't
+  count it as kept unless the save succeeded, and otherwise keeps its basin and its edits.
+- Picking or keeping a basin doesn't change this sitting's bests, and a refusal leaves the crossing
+  as it was.
 
 ## What's only tested or checked
 Nothing about the screen or the keys is proved, including that a crease's number is the one drawn.
@@ -90,13 +159,19 @@ is on the map, unless it points beyond the rim. Another plays every turn that le
 going on, and checks that the news gives each shove, each sinking and any warning. Others check that
 paper and text don't vanish into their backgrounds on a terminal with only 16 or 256 colors.
 
-Also only tested are reading a basin's plan, that thin paper lasts 9 turns and thick 20, that every
-basin can be crossed in its par and no faster, the hints, that a restart lays the basin out afresh,
-and the dialogs.
+Also only tested are reading a basin's plan, that thin paper lasts 9 turns and thick 20, that each of
+the fifteen can be crossed in its par and no faster, the move that a hint names, and the dialogs.
 
 So is the rest of saving: when it happens, reading and writing the file, telling a damaged one, and
 which basin the game opens on. Those tests use a simulated disk, with power cuts, failures and several
 windows saving at once. Every save checks that what it's about to write can be read back.
+
+For players' basins, these are only tested: what each edit does, titles, asking before replacing,
+the renaming when a title changes case, reading files, the list, which basin a best belongs to, and
+that the search is big enough and quick enough. Tests compare pars with the plain model's on random
+basins, feed the reader damaged files, and keep basins through power cuts and in several windows at
+once. A script gives the built game 200 basins, a pipe, a link and a huge file. That a basin's text
+reads back exactly as it was made is checked each time that one is kept.
 
 That a thick crease takes 3 to 5 turns, a thin one 1 or 2, and a petal has no gaps or repeats, is
 checked as each basin is loaded. The proofs rely on that check.

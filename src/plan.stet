@@ -1,4 +1,5 @@
-// Reads the plan of a basin. Plans are part of the program, so a mistake in one is a panic.
+// Reads the plan of a basin. Plans are part of the program, or were written by src/sheet.stet, so a
+// mistake in one is a panic.
 //
 // A plan starts with a map, in which `.` is water, `#` a stone, `%` reeds, `>` the leaf, `@` the
 // beetle on a stone, and a capital letter a flower on its saucer. After a blank line, each flower
