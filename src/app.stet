@@ -168,6 +168,7 @@ fn App.start(edit self, take choice: Choice) {
 
 pub fn App.start_basin(edit self, index: Size) {
   require index < basins.all.size
+  claim @current == :built_in(index) and @attempt.turns.is_empty()
 
   @start(:built_in(index))
 }
