@@ -22,6 +22,8 @@ None.
     The fifteen never change.
 11. No basin file, however wrong, crashes or freezes the game, or costs a best.
 12. The search for a par or a hint never guesses.
+13. A trial never costs an edit, or changes the crossing that waits behind the workshop.
+14. A trial writes no file, and changes no best.
 
 ## Other rules
 - In a turn the beetle moves first. Then every flower soaks, each opens a crease if it can, oldest
@@ -56,7 +58,7 @@ None.
 - A file of bests with an unknown basin number, or a best below par in one of the fifteen, counts as
   one that can't be read. In a player's basin, only a best of no turns does.
 - A save waits for another window's to finish, and then brings in that window's bests.
-- A best that wasn't saved is tried again whenever the beetle next reaches a leaf.
+- A best that wasn't saved is tried again whenever the beetle next reaches a leaf, except in a trial.
 - The game touches no files outside its `paper-lily` folder, and its tests never touch a player's own.
 - In a window that's too small, only quitting works, so that no move is made unseen. It still asks
   first if the workshop has edits.
@@ -74,6 +76,15 @@ None.
 - A basin that's replaced takes the new spelling of its title. If several files have the title in
   different cases, only one is replaced: the one that's spelled the same, or else the first. The
   question names it.
+
+### Trials
+- A basin with no way across, or one that's too hard to tell, can't be tried, because of rule 6. The
+  workshop stays as it was, and says why.
+- Each trial begins at turn 0 with nothing to undo, and its turns and restarts are forgotten when it
+  ends. The workshop comes back with the line of news that it had.
+- While the rules are open, Escape closes only them. `q` closes them, and asks first if there are
+  edits.
+- A trial doesn't put a par in the list of basins.
 
 ### Players' basins
 - The list shows every name that ends in `.txt`, in lower case. One that isn't a title, or that's a
