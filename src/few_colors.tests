@@ -56,7 +56,7 @@ test "the whole screen can be read, all the way across each basin" {
   set_time_limit(120s)
   var app = App.new(), session = ui.Session.new((80, 24))
   app.start_basin(each(0..basins.all.size))
-  for move in solver.shortest_route(app.attempt.pond) else panic("it can't be crossed") {
+  for move in solver.shortest_route(app.crossing.attempt.pond) else panic("it can't be crossed") {
     app.play(move)
     frame = session.render((edit provider) => with ui.View = edit provider { view.show(edit app) })
     expect unseen(frame, :ansi16) == "" and unseen(frame, :ansi256) == ""

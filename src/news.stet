@@ -10,15 +10,15 @@ pub data News { text: Text, mood: Mood = :calm }
 
 // `columns` is the room that there is on the line.
 pub fn latest(app: App, columns: Size) -> News {
-  if app.notice is some(:hint(given)) { return News { text: advise(given) } }
-  if app.notice is some(:unreadable_bests) {
+  if app.crossing.notice is some(:hint(given)) { return News { text: advise(given) } }
+  if app.crossing.notice is some(:unreadable_bests) {
     return News {
       text: "Couldn't read the saved bests, so they're left as they are.",
       mood: :warning,
     }
   }
 
-  if app.notice is some(:unplayable(title, trouble)) {
+  if app.crossing.notice is some(:unplayable(title, trouble)) {
     reason = reasons.for_trouble(trouble)
     return News {
       text: if trouble is :bad_title { reason } else { "{title}: {reason}" },
@@ -26,7 +26,7 @@ pub fn latest(app: App, columns: Size) -> News {
     }
   }
 
-  pond = app.attempt.pond
+  pond = app.crossing.attempt.pond
   match pond.outcome() {
     :crossed => return praise(app)
     :dunked => return News {
@@ -37,10 +37,10 @@ pub fn latest(app: App, columns: Size) -> News {
   }
 
   danger = danger_underfoot(pond)
-  text = if app.notice is some(:refused(refusal)) {
+  text = if app.crossing.notice is some(:refused(refusal)) {
     after_warning(danger, [explain(refusal)])
   } else {
-    report_turn(danger, app.attempt.events(), columns)
+    report_turn(danger, app.crossing.attempt.events(), columns)
   }
 
   News { text, mood: if danger is none { :calm } else { :warning } }
@@ -76,8 +76,8 @@ fn advise(given: Hint) -> Text {
 }
 
 fn praise(app: App) -> News {
-  turns = app.attempt.turns.size
-  par = app.basin().par
+  turns = app.crossing.attempt.turns.size
+  par = app.crossing.basin().par
   (remark, mood) = if not app.is_best_saved() {
     ("Your best wasn't saved.", Mood.warning)
   } else if turns == par {

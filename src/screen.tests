@@ -56,7 +56,9 @@ fn Player.undo(edit self) {
 fn Player.press(edit self, key: Str, refusal: Text? = none) {
   @session.send_keys(key)
   frame = @session.render((edit provider) => with ui.View = edit provider { view.show(edit @app) })
-  expect frame.text().lines()[0].contains("Turn {@history.size - 1} · Par {@app.basin().par}")
+  expect frame.text()
+    .lines()[0]
+    .contains("Turn {@history.size - 1} · Par {@app.crossing.basin().par}")
   cells = read_cells(frame)
   @expect_picture(cells)
   @expect_cards(cells)
@@ -88,7 +90,7 @@ fn way_to(offset: Spot) -> Way {
 }
 
 fn Player.dye(self, name: Char) -> Tint {
-  dry = @app.attempt.turns.first()?.before.dry else @app.attempt.pond.dry
+  dry = @app.crossing.attempt.turns.first()?.before.dry else @app.crossing.attempt.pond.dry
   palette.paper(
     dry.first_where(flower => flower.bud.name == name)?.bud.value else panic("{name} isn't here")
   )
@@ -333,7 +335,7 @@ fn each_turn(edit app: App, game: Game, edit seen: Set<Pond>, check: fn(App, Gam
     if next.play(letter) is not none or next.is_across() or next.is_dunked() { continue }
     app.play(moves.parse("{Char(letter)}")[0])
     check(app, next)
-    if seen.add(app.attempt.pond) { each_turn(edit app, next, edit seen, check) }
+    if seen.add(app.crossing.attempt.pond) { each_turn(edit app, next, edit seen, check) }
     app.undo()
   }
 }

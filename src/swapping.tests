@@ -47,7 +47,8 @@ test "a file that's wrong is refused with its own reason, and the crossing goes 
   before = window.app
   window.pick(16)
   expect window.news() == "Side Step: {reason}"
-  expect window.app.attempt == before.attempt and window.app.discarded == before.discarded
+  expect window.app.crossing.attempt == before.crossing.attempt
+    and window.app.crossing.discarded == before.crossing.discarded
   expect Fs.changes_tried == 0 and Fs.files.get("{folder}/Side Step.txt") == contents.bytes
   expect window.press(" ddddddd").contains("Across in 11 turns!")
 }

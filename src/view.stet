@@ -80,13 +80,16 @@ fn play(edit app: App, move: Move) {
 }
 
 fn show_basin(app: App) {
-  basin = app.basin()
-  number = if app.current is :built_in(index) { "{index + 1}. " } else { "" }
-  layout.show_heading("{number}{basin.title}", "Turn {app.attempt.turns.size} · Par {basin.par}")
+  basin = app.crossing.basin()
+  number = if app.crossing.current is :built_in(index) { "{index + 1}. " } else { "" }
+  layout.show_heading(
+    "{number}{basin.title}",
+    "Turn {app.crossing.attempt.turns.size} · Par {basin.par}",
+  )
   layout.show_picture(
-    () => picture.draw(app.attempt),
+    () => picture.draw(app.crossing.attempt),
     () => {
-      cards.show(basin.start(), app.attempt.pond)
+      cards.show(basin.start(), app.crossing.attempt.pond)
       ui.spacer()
       ui.text(basin.tip, style: palette.foam.on(palette.slate))
 

@@ -34,13 +34,14 @@ test "the arrows walk, and so do w, a, s and d" {
     ("a", 0, 3),
     ("\x1b[D", 0, 3),
   )
-  expect app_after(keys).attempt.pond.beetle == Square { x, y }
+  expect app_after(keys).crossing.attempt.pond.beetle == Square { x, y }
 }
 
 test "Space waits, u and Backspace undo, and r restarts" {
-  expect app_after("dd  ").attempt.turns.size == 4
+  expect app_after("dd  ").crossing.attempt.turns.size == 4
   expect app_after(each("dd u", "dd \x7f")) == app_after("dd")
-  expect app_after("dd r").attempt == App.new().attempt and screen_after("dd r") == screen_after("")
+  expect app_after("dd r").crossing.attempt == App.new().crossing.attempt
+    and screen_after("dd r") == screen_after("")
 }
 
 fn screen_after(keys: Str) -> Text {
@@ -136,7 +137,7 @@ test "a dunking is no score" {
 test "each basin in the list has its own par and score, and only par earns a star" {
   var game = Game {}
   game.press("  dd  ddddddd\r")
-  route = solver.shortest_route(game.app.attempt.pond) else panic("it can't be crossed")
+  route = solver.shortest_route(game.app.crossing.attempt.pond) else panic("it can't be crossed")
   for move in route { game.app.play(move) }
   rows = game.press("b")
     .text()
@@ -156,10 +157,10 @@ test "each basin in the list has its own par and score, and only par earns a sta
 
 test "a later basin is the one that's restarted, and that the list starts at" {
   third = "b\x1b[B\x1b[B\r"
-  expect app_after(third).current == :built_in(2)
+  expect app_after(third).crossing.current == :built_in(2)
     and screen_after(third).contains("Thick paper opens")
   restart = third + each("ddhr", "ddhb\r")
-  expect app_after(restart).attempt == app_after(third).attempt
+  expect app_after(restart).crossing.attempt == app_after(third).crossing.attempt
   expect screen_after(restart) == screen_after(third)
 }
 
@@ -190,7 +191,7 @@ test "picking the current basin can be undone, but going to another forgets the 
   var game = Game {}
   expect game.press("dd b\r").text().contains("Turn 0 ·") and game.undo_times(1) == [3]
   game.press(each("", "r") + "b\x1b[B\r")
-  expect game.undo_times(1) == [0] and game.app.current == :built_in(1)
+  expect game.undo_times(1) == [0] and game.app.crossing.current == :built_in(1)
   game.press("b\x1b[A\r")
   expect game.undo_times(1) == [0] and game.app == App.new()
 }
@@ -212,12 +213,12 @@ test "undo always goes back to the screen before the last key that changed the t
   var game = Game {}, screens: List<Text> = [screen_after("")]
   for choice in choices {
     key = ["d", "d", "a", " ", "r", "b\r", "u", "u"][Int(choice) % 8]
-    turns = game.app.attempt.turns.size
+    turns = game.app.crossing.attempt.turns.size
     screen = game.press(key).text()
     if key == "u" {
       if screens.size > 1 { _ = screens.pop() }
       expect screens.last() == screen
-    } else if game.app.attempt.turns.size != turns {
+    } else if game.app.crossing.attempt.turns.size != turns {
       screens.push(screen)
     }
   }
@@ -265,7 +266,7 @@ test "whatever keys are pressed, the beetle is somewhere it could be" (
     at = Int(choice) % keys.size
     game.press(keys[at..at + 1])
     game.session.advance(1s)
-    pond = game.app.attempt.pond
+    pond = game.app.crossing.attempt.pond
     expect pond.water.terrain.at(pond.beetle) is not :reeds | :rim
     expect pond.dry.all(flower => flower.saucer != pond.beetle)
   }
@@ -278,8 +279,8 @@ test "a sitting opens on the first basin that has no best, or on the first if th
   }
 
   var game = Game { app: App.resume() }
-  expect game.app.current == :built_in(opened)
-    and game.app.attempt.pond == basins.all[opened].start()
+  expect game.app.crossing.current == :built_in(opened)
+    and game.app.crossing.attempt.pond == basins.all[opened].start()
   expect game.press("u").text().lines()[22].is_blank() and game.app == App.resume()
 }
 
