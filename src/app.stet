@@ -46,6 +46,17 @@ pub fn App.resume() -> App {
   app
 }
 
+pub fn App.is_in_trial(self) -> Bool { @workshop?.trial is not none }
+
+// Returns the crossing that the player's moves go to.
+pub fn App.in_play(self) -> edit Crossing {
+  if edit @workshop is some(workshop) and edit workshop.trial is some(trial) {
+    trial
+  } else {
+    @crossing
+  }
+}
+
 fn App.course(self) -> Course {
   match @crossing.current {
     :built_in(index) => :built_in(index)
@@ -53,13 +64,15 @@ fn App.course(self) -> Course {
   }
 }
 
-// Returns true if this move reached the leaf.
+// Returns true if this move reached the leaf, other than in a trial.
 pub fn App.play(edit self, move: Move) -> ignorable Bool {
-  claim @crossing.follows_move(old @crossing, move)
+  claim @in_play().follows_move((old self).in_play(), move)
 
   // A best changes only as the beetle reaches the leaf: this basin's, to this crossing's length.
   claim result
-    == ((old @crossing.attempt.pond).allows(move) and @crossing.attempt.pond.outcome() is :crossed)
+    == (not (old self).is_in_trial()
+      and (old @crossing.attempt.pond).allows(move)
+      and @crossing.attempt.pond.outcome() is :crossed)
   claim every course: Course {
     was = (old @best).get(course)
     is_new_best = result
@@ -68,7 +81,8 @@ pub fn App.play(edit self, move: Move) -> ignorable Bool {
     @best.get(course) == if is_new_best { some(@crossing.attempt.turns.size) } else { was }
   }
 
-  if not @crossing.play(move) { return false }
+  is_across = @in_play().play(move)
+  if not is_across or @is_in_trial() { return false }
   @best.record(@course(), @crossing.attempt.turns.size)
   true
 }
@@ -84,11 +98,11 @@ pub fn App.save_bests(edit self) {
 
 pub fn App.is_best_saved(self) -> Bool { @saved.get(@course()) == @best.get(@course()) }
 
-pub fn App.undo(edit self) { @crossing.undo() }
+pub fn App.undo(edit self) { @in_play().undo() }
 
-pub fn App.restart(edit self) { @crossing.restart() }
+pub fn App.restart(edit self) { @in_play().restart() }
 
-pub fn App.ask_for_hint(edit self) { @crossing.ask_for_hint() }
+pub fn App.ask_for_hint(edit self) { @in_play().ask_for_hint() }
 
 fn App.start(edit self, take choice: Choice) {
   @crossing.start(choice)
@@ -159,6 +173,10 @@ pub fn App.go_on(edit self) {
 pub fn App.open_workshop(edit self) {
   made = sheet.read(@crossing.basin().plan) catch _ { panic("a basin breaks the workshop's rules") }
   @workshop = Workshop(made)
+}
+
+pub fn App.end_trial(edit self) {
+  if edit @workshop is some(workshop) { workshop.trial = none }
 }
 
 // Saves the workshop's basin and starts it, or else has the workshop say why not. `agreed` is the

@@ -4,6 +4,7 @@ import ./app { App }
 import ./basins
 import ./flower { Paper }
 import ./shelf { Listed }
+import ./workshop_view
 
 pub fn show(edit app: App) {
   match app.dialog else return {
@@ -84,6 +85,6 @@ fn basin_row(number: Str, title: Str, par: Int?, best: Size?) -> Text {
 
 fn close_keys(edit app: App) {
   if ui.is_pressed(:escape, help: "back") { app.dialog = none }
-  if ui.is_pressed(:char('q'), help: "quit") { ui.quit() }
+  if ui.is_pressed(:char('q'), help: "quit") { workshop_view.quit(edit app) }
   ui.key_help()
 }

@@ -10,15 +10,16 @@ pub data News { text: Text, mood: Mood = :calm }
 
 // `columns` is the room that there is on the line.
 pub fn latest(app: App, columns: Size) -> News {
-  if app.crossing.notice is some(:hint(given)) { return News { text: advise(given) } }
-  if app.crossing.notice is some(:unreadable_bests) {
+  crossing = app.in_play()
+  if crossing.notice is some(:hint(given)) { return News { text: advise(given) } }
+  if crossing.notice is some(:unreadable_bests) {
     return News {
       text: "Couldn't read the saved bests, so they're left as they are.",
       mood: :warning,
     }
   }
 
-  if app.crossing.notice is some(:unplayable(title, trouble)) {
+  if crossing.notice is some(:unplayable(title, trouble)) {
     reason = reasons.for_trouble(trouble)
     return News {
       text: if trouble is :bad_title { reason } else { "{title}: {reason}" },
@@ -26,7 +27,7 @@ pub fn latest(app: App, columns: Size) -> News {
     }
   }
 
-  pond = app.crossing.attempt.pond
+  pond = crossing.attempt.pond
   match pond.outcome() {
     :crossed => return praise(app)
     :dunked => return News {
@@ -37,10 +38,10 @@ pub fn latest(app: App, columns: Size) -> News {
   }
 
   danger = danger_underfoot(pond)
-  text = if app.crossing.notice is some(:refused(refusal)) {
+  text = if crossing.notice is some(:refused(refusal)) {
     after_warning(danger, [explain(refusal)])
   } else {
-    report_turn(danger, app.crossing.attempt.events(), columns)
+    report_turn(danger, crossing.attempt.events(), columns)
   }
 
   News { text, mood: if danger is none { :calm } else { :warning } }
@@ -76,9 +77,9 @@ fn advise(given: Hint) -> Text {
 }
 
 fn praise(app: App) -> News {
-  turns = app.crossing.attempt.turns.size
-  par = app.crossing.basin().par
-  (remark, mood) = if not app.is_best_saved() {
+  turns = app.in_play().attempt.turns.size
+  par = app.in_play().basin().par
+  (remark, mood) = if not app.is_in_trial() and not app.is_best_saved() {
     ("Your best wasn't saved.", Mood.warning)
   } else if turns == par {
     ("That can't be beaten.", Mood.success)
@@ -86,7 +87,14 @@ fn praise(app: App) -> News {
     ("It can be done in {par}.", Mood.success)
   }
 
-  next = if app.next_basin() is none { "your scores" } else { "the next basin" }
+  next = if app.is_in_trial() {
+    "the workshop"
+  } else if app.next_basin() is none {
+    "your scores"
+  } else {
+    "the next basin"
+  }
+
   News {
     text: "Across in {turns.with_noun("turn", "turns")}! {remark} Press Enter for {next}.",
     mood,

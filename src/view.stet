@@ -14,17 +14,6 @@ import ./workshop_view
 const screen_columns = 80
 const screen_rows = 24
 
-const key_names = [
-  ("←↑→↓", "walk"),
-  ("Space", "wait"),
-  ("u", "undo"),
-  ("r", "restart"),
-  ("h", "hint"),
-  ("b", "basins"),
-  ("?", "rules"),
-  ("q", "quit"),
-]
-
 pub fn show(edit app: App) {
   ui.with_size((columns, rows) => {
     if columns < screen_columns or rows < screen_rows {
@@ -38,19 +27,20 @@ pub fn show(edit app: App) {
         height: :fill,
         padding: margins,
         style: palette.cream.on(palette.slate),
-        () => if app.workshop is some(workshop) {
+        () => if app.workshop is some(workshop) and workshop.trial is none {
           workshop_view.show(workshop)
         } else {
           show_basin(app)
         },
       )
-      if app.workshop is none {
+      if app.workshop is none or app.is_in_trial() {
         handle_keys(edit app)
         dialogs.show(edit app)
       } else {
         workshop_view.handle_keys(edit app)
-        workshop_view.show_question(edit app)
       }
+
+      workshop_view.show_question(edit app)
     }
   })
 
@@ -68,28 +58,34 @@ fn handle_keys(edit app: App) {
   if ui.is_pressed(:char('u')) or ui.is_pressed(:backspace) { app.undo() }
   if ui.is_pressed(:char('r')) { app.restart() }
   if ui.is_pressed(:char('h')) { app.ask_for_hint() }
-  if ui.is_pressed(:char('b')) { app.list_basins() }
-  if ui.is_pressed(:char('e')) { app.open_workshop() }
   if ui.is_pressed(:char('?')) { app.dialog = :rules }
-  if ui.is_pressed(:enter) { app.go_on() }
+  if app.is_in_trial() {
+    if ui.is_pressed(:enter) and app.in_play().is_across() { app.end_trial() }
+    if ui.is_pressed(:escape) or ui.is_pressed(:char('e')) { app.end_trial() }
+  } else {
+    if ui.is_pressed(:char('b')) { app.list_basins() }
+    if ui.is_pressed(:char('e')) { app.open_workshop() }
+    if ui.is_pressed(:enter) { app.go_on() }
+  }
 }
 
 fn play(edit app: App, move: Move) {
-  is_across = app.play(move)
-  if is_across { app.save_bests() }
+  has_scored = app.play(move)
+  if has_scored { app.save_bests() }
 }
 
 fn show_basin(app: App) {
-  basin = app.crossing.basin()
-  number = if app.crossing.current is :built_in(index) { "{index + 1}. " } else { "" }
+  crossing = app.in_play()
+  basin = crossing.basin()
+  number = if crossing.current is :built_in(index) { "{index + 1}. " } else { "" }
   layout.show_heading(
     "{number}{basin.title}",
-    "Turn {app.crossing.attempt.turns.size} · Par {basin.par}",
+    "Turn {crossing.attempt.turns.size} · Par {basin.par}",
   )
   layout.show_picture(
-    () => picture.draw(app.crossing.attempt),
+    () => picture.draw(crossing.attempt),
     () => {
-      cards.show(basin.start(), app.crossing.attempt.pond)
+      cards.show(basin.start(), crossing.attempt.pond)
       ui.spacer()
       ui.text(basin.tip, style: palette.foam.on(palette.slate))
 
@@ -99,5 +95,17 @@ fn show_basin(app: App) {
   )
 
   layout.show_news(columns => news.latest(app, columns))
-  layout.show_keys(key_names, indent: " ")
+  layout.show_keys(
+    [
+      ("←↑→↓", "walk"),
+      ("Space", "wait"),
+      ("u", "undo"),
+      ("r", "restart"),
+      ("h", "hint"),
+      if app.is_in_trial() { ("Esc", "back") } else { ("b", "basins") },
+      ("?", "rules"),
+      ("q", "quit"),
+    ],
+    indent: " ",
+  )
 }

@@ -1,8 +1,9 @@
-// A visit to the workshop: the design, the edits that can be taken back, and what's being asked.
+// A visit to the workshop: the design, the edits to take back, any trial, and what's being asked.
 import ./bench { Bench, Edit, Refusal }
+import ./crossing { Crossing }
 import ./design { Design }
 import ./grid { Side }
-import ./rated { Trouble }
+import ./rated { Rated, Trouble }
 import ./shelf { Title }
 
 pub type Question =
@@ -12,7 +13,7 @@ pub type Question =
   | replace(title: Title, existing: Text)
 
 // The answer to the player's last key, if that was refused.
-pub type Notice = refused(Refusal) | unplayable(Trouble) | not_saved
+pub type Notice = refused(Refusal) | unplayable(Trouble) | not_saved | not_tried(Trouble)
 
 pub type Workshop {
   pub readonly bench: Bench,
@@ -21,6 +22,8 @@ pub type Workshop {
   pub readonly past: List<Frozen<Bench>> = [],
   pub notice: Notice? = none,
   pub question: Question? = none,
+  // While the design is being tried, this is shown in the workshop's place.
+  pub trial: Crossing? = none,
 }
 
 pub fn Workshop.new(take made: Design) -> Workshop { Workshop { bench: Bench(made) } }
@@ -68,4 +71,16 @@ pub fn Workshop.choose_next_crease(edit self) {
 pub fn Workshop.choose_new_crease(edit self) {
   @notice = none
   @bench.choose_new_crease() catch refusal { @notice = :refused(refusal) }
+}
+
+// Starts a trial of the design, or else says why it has no par.
+pub fn Workshop.start_trial(edit self) {
+  // A search can take a second, so a key that's held down mustn't repeat it.
+  if @notice is some(:not_tried(_)) { return }
+  rated = Rated.of("Trial", @bench.made) catch trouble {
+    @notice = :not_tried(trouble)
+    return
+  }
+
+  @trial = Crossing(:own(rated))
 }

@@ -49,6 +49,7 @@ pub fn show(workshop: Workshop) {
       ("←↑→↓", "move"),
       ("p", "change paper"),
       ("u", "undo"),
+      ("t", "try"),
       ("Enter", "keep"),
       ("Esc", "leave"),
       ("q", "quit"),
@@ -76,6 +77,7 @@ fn explain(notice: Notice) -> Text {
     :refused(refusal) => reasons.for_refusal(refusal)
     :unplayable(trouble) => "{reasons.for_trouble(trouble)} The basin wasn't kept."
     :not_saved => "The basin couldn't be saved."
+    :not_tried(trouble) => "{reasons.for_trouble(trouble)} The basin can't be tried."
   }
 }
 
@@ -102,6 +104,7 @@ pub fn handle_keys(edit app: App) {
   if ui.is_pressed(:tab) { workshop.choose_next_crease() }
   if ui.is_pressed(:char('+')) { workshop.choose_new_crease() }
   if ui.is_pressed(:char('u')) or ui.is_pressed(:backspace) { workshop.undo() }
+  if ui.is_pressed(:char('t')) { workshop.start_trial() }
   if ui.is_pressed(:enter) { workshop.question = :title("", false) }
   if ui.is_pressed(:escape) {
     if workshop.has_edits() { workshop.question = :leave } else { app.workshop = none }
@@ -112,6 +115,7 @@ pub fn handle_keys(edit app: App) {
 pub fn quit(edit app: App) {
   if edit app.workshop is some(workshop) and workshop.has_edits() {
     workshop.question = :quit
+    app.dialog = none  // The rules may be open over a trial.
   } else {
     ui.quit()
   }
