@@ -1,5 +1,6 @@
 // Tries basins from the workshop, by its keys.
 import system { FakeDisk, FakeEnv }
+import ./basins
 import ./player { Window, escape, folder }
 import ./samples
 
@@ -109,4 +110,86 @@ test "a basin that's too hard to tell can't be tried, and holding t down searche
   window.press("edddddsss>wwwaaa." + "t".repeat(1000))
   expect window.news()
     == "It's too hard to tell whether this can be crossed. The basin can't be tried."
+}
+
+test "a trial's screen is the kept basin's, key for key, even if that's titled Trial" (
+  choices: List<u8>,
+) {
+  set_time_limit(120s)
+  strokes = ["d", "ddd", "w", "a", "s", " ", "u", "\x7f", "r", "h", "?", "rdd ddddddd"]
+  var tried = Window(), kept = Window()
+  Fs.write_file("{folder}/Trial.txt", basins.all[0].plan.replace("W2", "W1"))
+  tried.press("edd1t")
+  kept.pick(16)
+  for choice in choices {
+    keys = strokes[Int(choice) % strokes.size]
+    expected =
+      kept.press(keys).replace("b basins", "Esc back").replace("your scores", "the workshop")
+    expect tried.press(keys) == expected
+    if keys == "?" {
+      kept.press(escape)
+      tried.press(escape)
+    }
+  }
+
+  kept.press("rdd ddddddd")
+  expect kept.own_rows() == ["Trial par 10 best 10 ★"]
+}
+
+test "whatever keys are pressed in a trial, all else is as it was afterwards" (choices: List<u8>) {
+  set_time_limit(120s)
+  keys = "wasddd  uurhb.#%>@fpx\t+NESW12345ty\r"
+  var window = Window()
+  window.press("drdd hew#udd1sf\t+W\t")
+  before = window.app
+  window.press("t")
+  for choice in choices {
+    at = Int(choice) % (keys.size + 1)
+    if keys.get(at) == '\r' and window.news().starts_with("Across") { break }
+    window.press(if at < keys.size { keys[at..at + 1] } else { "rdd ddddddd" })
+    expect window.heading().contains("Trial")
+  }
+
+  window.press("e")
+  expect window.app == before and Fs.changes_tried == 0
+}
+
+test "a trial neither saves nor mentions a best that's still unsaved" {
+  var window = Window()
+  Fs.free_bytes = 0
+  crossing = window.press("  dd  ddddddd")
+  expect crossing.contains("Across in 13 turns! Your best wasn't saved.")
+  Fs.free_bytes = 1_000_000
+  changes = Fs.changes_tried
+  expect window.press("et\r").contains("Trial")
+  window.press("dd  ddddddd")
+  expect window.news() == "Across in 11 turns! That can't be beaten. Press Enter for the workshop."
+  window.press("\r")
+  expect window.press(escape) == crossing and Fs.changes_tried == changes
+  expect window.press("b").contains("best 13")
+}
+
+test "a trial doesn't give its par to the same basin in the list" {
+  Fs.write_file("{folder}/Quick.txt", basins.all[0].plan.replace("W2", "W1"))
+  var window = Window()
+  window.press("edd1teu")
+  window.press(escape)
+  expect window.own_rows() == ["Quick"]
+}
+
+test "Escape closes the rules, and the trial goes on" {
+  var window = Window()
+  trial = window.press("edd1td")
+  expect window.press("?ed").contains("How to play") and window.press(escape) == trial
+}
+
+test "in a window that's too small, a trial waits, and q still asks" {
+  var window = Window()
+  trial = window.press("edd1td")
+  window.press(each("", "?"))
+  window.session.resize((79, 24))
+  expect window.press("deq").contains("Quit, and lose") and not window.session.has_quit()
+  window.press("n")
+  window.session.resize((80, 24))
+  expect window.press("") == trial
 }

@@ -98,6 +98,8 @@ fn play_own_basins() {
 }
 
 fn main() {
+  play("◂A▸", "etdd  ddddddd", "That can't be beaten. Press Enter for the workshop.")
+  if io.exists("data") { panic("a trial wrote something") }
   play("◂A▸", "dd  ddddddd", "Across in 11 turns! That can't be beaten.")
   play("2. Which Way?", "b", "1 of 15 crossed")
   play_own_basins()
