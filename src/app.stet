@@ -48,6 +48,15 @@ pub fn App.resume() -> App {
 
 pub fn App.is_in_trial(self) -> Bool { @workshop?.trial is not none }
 
+// Says whether the workshop is open in both, and all that waits behind a trial is the same.
+pub spec fn App.is_same_behind_trial(self, other: App) -> Bool {
+  (some(ours), some(theirs)) = (@workshop, other.workshop) else return false
+  ours.bench == theirs.bench
+    and ours.past == theirs.past
+    and @crossing == other.crossing
+    and @best == other.best
+}
+
 // Returns the crossing that the player's moves go to.
 pub fn App.in_play(self) -> edit Crossing {
   if edit @workshop is some(workshop) and edit workshop.trial is some(trial) {
@@ -67,6 +76,7 @@ fn App.course(self) -> Course {
 // Returns true if this move reached the leaf, other than in a trial.
 pub fn App.play(edit self, move: Move) -> ignorable Bool {
   claim @in_play().follows_move((old self).in_play(), move)
+  claim if (old self).is_in_trial() { @is_in_trial() and @is_same_behind_trial(old self) }
 
   // A best changes only as the beetle reaches the leaf: this basin's, to this crossing's length.
   claim result
@@ -98,11 +108,23 @@ pub fn App.save_bests(edit self) {
 
 pub fn App.is_best_saved(self) -> Bool { @saved.get(@course()) == @best.get(@course()) }
 
-pub fn App.undo(edit self) { @in_play().undo() }
+pub fn App.undo(edit self) {
+  claim if (old self).is_in_trial() { @is_in_trial() and @is_same_behind_trial(old self) }
 
-pub fn App.restart(edit self) { @in_play().restart() }
+  @in_play().undo()
+}
 
-pub fn App.ask_for_hint(edit self) { @in_play().ask_for_hint() }
+pub fn App.restart(edit self) {
+  claim if (old self).is_in_trial() { @is_in_trial() and @is_same_behind_trial(old self) }
+
+  @in_play().restart()
+}
+
+pub fn App.ask_for_hint(edit self) {
+  claim if (old self).is_in_trial() { @is_in_trial() and @is_same_behind_trial(old self) }
+
+  @in_play().ask_for_hint()
+}
 
 fn App.start(edit self, take choice: Choice) {
   @crossing.start(choice)

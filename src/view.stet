@@ -1,6 +1,7 @@
 // What the screen shows, and what each key does.
 import extra/term_ui as ui
 import ./app { App }
+import ./bests
 import ./cards
 import ./dialogs
 import ./grid { Side }
@@ -48,13 +49,14 @@ pub fn show(edit app: App) {
 }
 
 fn handle_keys(edit app: App) {
-  for side in Side.all {
-    for key in layout.direction_keys(side) {
-      if ui.is_pressed(key) { play(edit app, :walk(side)) }
-    }
+  // In a trial, no key costs an edit, changes the waiting crossing or a best, or writes a file.
+  claim if (old app).is_in_trial() {
+    app.is_same_behind_trial(old app) and bests.save never called
   }
 
-  if ui.is_pressed(:char(' ')) { play(edit app, :wait) }
+  claim never uses files except [files.read, bests.save]
+
+  if pressed_move() is some(move) { play(edit app, move) }
   if ui.is_pressed(:char('u')) or ui.is_pressed(:backspace) { app.undo() }
   if ui.is_pressed(:char('r')) { app.restart() }
   if ui.is_pressed(:char('h')) { app.ask_for_hint() }
@@ -67,6 +69,16 @@ fn handle_keys(edit app: App) {
     if ui.is_pressed(:char('e')) { app.open_workshop() }
     if ui.is_pressed(:enter) { app.go_on() }
   }
+}
+
+fn pressed_move() -> Move? {
+  for side in Side.all {
+    for key in layout.direction_keys(side) {
+      if ui.is_pressed(key) { return :walk(side) }
+    }
+  }
+
+  if ui.is_pressed(:char(' ')) { :wait } else { none }
 }
 
 fn play(edit app: App, move: Move) {

@@ -4,6 +4,7 @@ import ./crossing { Crossing }
 import ./design { Design }
 import ./grid { Side }
 import ./rated { Rated, Trouble }
+import ./sheet
 import ./shelf { Title }
 
 pub type Question =
@@ -75,6 +76,17 @@ pub fn Workshop.choose_new_crease(edit self) {
 
 // Starts a trial of the design, or else says why it has no par.
 pub fn Workshop.start_trial(edit self) {
+  claim @bench == old @bench and @past == old @past
+  claim never uses files
+
+  // A new trial is of the design as it stands, at its start, with nothing to undo.
+  claim if old @trial is none and @trial is some(trial) {
+    trial.basin().plan == sheet.write(@bench.made)
+      and trial.attempt.pond == trial.basin().start()
+      and trial.attempt.turns.is_empty()
+      and trial.discarded.is_empty()
+  }
+
   // A search can take a second, so a key that's held down mustn't repeat it.
   if @notice is some(:not_tried(_)) { return }
   rated = Rated.of("Trial", @bench.made) catch trouble {
