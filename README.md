@@ -51,6 +51,7 @@ To cross the first basin, press → twice, Space twice, and → seven times.
 | x | Remove it |
 | + and then N, E, S or W | Add a crease at the bottom |
 | u or Backspace | Undo an edit |
+| t | Try the basin without keeping it |
 | Enter | Keep the basin, and start it |
 | Escape, q | Leave or quit, asking first if there are edits |
 
@@ -60,6 +61,15 @@ side may repeat only straight after itself. An edit that breaks a rule is refuse
 
 A title has 1 to 17 English letters, digits, hyphens and inner spaces. If one of your basins has it
 already, in any case, the game asks before replacing that one.
+
+### Trying a basin
+`t` starts a trial of the basin as it stands. It plays like any other crossing, but it's only
+practice: it saves nothing and sets no best, and `b` does nothing in it. Escape or `e` ends it at any
+turn, and so does Enter at the leaf. The workshop comes back just as it stood, with all its edits to
+undo. `q` asks first if there are edits.
+
+A trial needs a par, so if there's no way across, or it's too hard to tell, the workshop says that
+instead.
 
 ### Swapping basins
 Each basin is a text file, `basins/TITLE.txt` in the `paper-lily` folder (see below). Copy one in,
@@ -85,7 +95,7 @@ refused when you pick it, with the reason, and left as it is.
 ### The search's limit
 To find a par or a hint, the game searches up to 400,000 positions. That's the same on every machine,
 and took about a second and 200 MB on ours. None of the fifteen has a tenth as many. If it isn't
-enough, the game says that it's too hard to tell, and a basin with no known par is neither kept nor
+enough, the game says that it's too hard to tell, and a basin with no known par isn't kept, tried or
 started. Fewer flowers, thinner paper or fewer stones make the search smaller.
 
 ## Your best crossings
@@ -129,8 +139,8 @@ begin at the move that the game is given, and end at the state of the pond, or a
 - Undo takes back the moves since a restart first. At turn 0 it brings back the crossing that the last
   restart threw away, exactly as it was, with all its turns and the restarts before it.
 - A restart at turn 0 adds nothing to undo, and going to another basin forgets the restarts.
-- A move changes a best only by reaching the leaf, in a basin that had no best or a longer one. That
-  basin's best is then the number of turns in this crossing.
+- A move changes a best only by reaching the leaf outside a trial, in a basin that had no best or a
+  longer one. That basin's best is then the number of turns in this crossing.
 - What a save works out for the file gives each basin the better of the file's best and this
   sitting's, so none is lost or gets worse. If the file can't be read, the save fails. Only saving the
   bests and keeping a basin write files.
@@ -148,8 +158,16 @@ begin at the move that the game is given, and end at the state of the pond, or a
 - Picking or keeping a basin doesn't change this sitting's bests, and a refusal leaves the crossing
   as it was.
 
+**Trials**
+- A trial that starts is of the workshop's basin as it stands, at turn 0 with nothing to undo.
+  Starting one changes no edit, and touches no file.
+- Moves, undo, restarts and hints in a trial, and the keys that end it, write no file. They leave the
+  workshop's basin, cursor, chosen crease and edits, the waiting crossing and the bests as they were.
+
 ## What's only tested or checked
-Nothing about the screen or the keys is proved, including that a crease's number is the one drawn.
+Apart from what a trial's keys leave alone, nothing about the screen or the keys is proved, including
+that a crease's number is the one drawn.
+
 Tests play every basin by its keys, along its shortest route and astray from it. After each key they
 compare the flowers, the beetle, the labels, the cards and the line of news with a plain model that
 shares no code with the game. Another test compares the rules with that model on random basins.
@@ -172,6 +190,10 @@ that the search is big enough and quick enough. Tests compare pars with the plai
 basins, feed the reader damaged files, and keep basins through power cuts and in several windows at
 once. A script gives the built game 200 basins, a pipe, a link and a huge file. That a basin's text
 reads back exactly as it was made is checked each time that one is kept.
+
+For trials, these are only tested: that `t` starts one, what ends it, the rules box, and asking before
+quitting. Tests press random keys in a trial, compare its screen with the kept basin's, and check that
+all else is as it was afterwards.
 
 That a thick crease takes 3 to 5 turns, a thin one 1 or 2, and a petal has no gaps or repeats, is
 checked as each basin is loaded. The proofs rely on that check.
