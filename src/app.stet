@@ -108,24 +108,6 @@ pub fn App.save_bests(edit self) {
 
 pub fn App.is_best_saved(self) -> Bool { @saved.get(@course()) == @best.get(@course()) }
 
-pub fn App.undo(edit self) {
-  claim if (old self).is_in_trial() { @is_in_trial() and @is_same_behind_trial(old self) }
-
-  @in_play().undo()
-}
-
-pub fn App.restart(edit self) {
-  claim if (old self).is_in_trial() { @is_in_trial() and @is_same_behind_trial(old self) }
-
-  @in_play().restart()
-}
-
-pub fn App.ask_for_hint(edit self) {
-  claim if (old self).is_in_trial() { @is_in_trial() and @is_same_behind_trial(old self) }
-
-  @in_play().ask_for_hint()
-}
-
 fn App.start(edit self, take choice: Choice) {
   @crossing.start(choice)
   @dialog = none
