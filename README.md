@@ -110,8 +110,9 @@ If the game says that it couldn't read the saved bests, it leaves the file alone
 until you mend or delete it.
 
 ## What's proved
-These hold for any basin and any flowers, on every turn that doesn't overflow a number. The proofs
-begin at the move that the game is given, and end at the state of the pond, or at the bytes to save.
+These hold for any basin and any flowers, on every turn that doesn't overflow a number. They're about
+what the game works out once it's given a move or an edit. The keys, the screen and the files are
+mostly only tested, as the next section says.
 
 **The beetle's move**
 - Until the crossing is over, the beetle can wait, or walk onto a stone, a saucer, the leaf or paper.
@@ -141,32 +142,39 @@ begin at the move that the game is given, and end at the state of the pond, or a
 - A restart at turn 0 adds nothing to undo, and going to another basin forgets the restarts.
 - A move changes a best only by reaching the leaf outside a trial, in a basin that had no best or a
   longer one. That basin's best is then the number of turns in this crossing.
-- What a save works out for the file gives each basin the better of the file's best and this
-  sitting's, so none is lost or gets worse. If the file can't be read, the save fails. Only saving the
-  bests and keeping a basin write files.
+- A save picks, for each basin, the better of the saved best and this sitting's, so none is lost or
+  gets worse. If the file's contents are found to be damaged, the save fails.
+- Only saving the bests and keeping a basin write files.
 
 **Players' basins**
 - A player's basin that's started can be crossed in its par, and no faster. One that's refused for
   having no way across has none.
-- A hint's distance to the leaf is the real one. A hint to undo is given only when there's no way
-  across, and gives the fewest turns that bring one back.
-- A basin in the workshop, or read from a file, keeps the rules above on its beetle, leaf, flowers
-  and creases. The check of those rules refuses nothing that keeps them.
+- When a hint is worked out, its distance to the leaf is the real one. It says to undo only when
+  there's no way across, and gives the fewest turns that bring one back.
+- A basin in the workshop, or read from a file, has one beetle, one leaf and at most four flowers,
+  whose creases keep the workshop's rules. The check of those rules refuses no basin that keeps them.
 - Each edit that changes the basin can be undone exactly, the latest first.
-- Keeping a basin saves over no file but the one that it's told was agreed. The workshop doesn't
-  count it as kept unless the save succeeded, and otherwise keeps its basin and its edits.
+- Keeping a basin saves over no file but the one that the game says you agreed to replace. That it
+  asks you first is only tested. If the title changes case, the file is then renamed, and it's only
+  tested that this replaces no other.
+- Keeping closes the workshop only if the save reports success. Otherwise its basin and edits stay.
 - Picking or keeping a basin doesn't change this sitting's bests, and a refusal leaves the crossing
   as it was.
 
 **Trials**
-- A trial that starts is of the workshop's basin as it stands, at turn 0 with nothing to undo.
-  Starting one changes no edit, and touches no file.
-- Moves, undo, restarts and hints in a trial, and the keys that end it, write no file. They leave the
-  workshop's basin, cursor, chosen crease and edits, the waiting crossing and the bests as they were.
+- A trial starts from the workshop's basin as it stands, at turn 0 with nothing to undo. Starting one
+  changes no edit, and touches no file.
+- Moves, undo, restarts and hints in a trial write no file, and nor does going back to the workshop.
+  They leave the workshop's basin, cursor, chosen crease and edits, the waiting crossing and the bests
+  as they were.
 
 ## What's only tested or checked
-Apart from what a trial's keys leave alone, nothing about the screen or the keys is proved, including
-that a crease's number is the one drawn.
+Nothing about the screen is proved, including that a crease's number is the one drawn, or that a hint
+goes away once it's out of date. Nor is what each key does, apart from what a trial leaves alone.
+
+Every basin is laid out from its text, as in "Swapping basins", even for a trial. Writing and reading
+that text are only tested. So the proofs about pars and trials rely on tests to show that the basin
+that's played is the one that you drew.
 
 Tests play every basin by its keys, along its shortest route and astray from it. After each key they
 compare the flowers, the beetle, the labels, the cards and the line of news with a plain model that
@@ -177,23 +185,24 @@ is on the map, unless it points beyond the rim. Another plays every turn that le
 going on, and checks that the news gives each shove, each sinking and any warning. Others check that
 paper and text don't vanish into their backgrounds on a terminal with only 16 or 256 colors.
 
-Also only tested are reading a basin's plan, that thin paper lasts 9 turns and thick 20, that each of
-the fifteen can be crossed in its par and no faster, the move that a hint names, and the dialogs.
+Also only tested are that thin paper lasts 9 turns and thick 20, that each of the fifteen can be
+crossed in its par and no faster, the move that a hint names, and the dialogs.
 
 So is the rest of saving: when it happens, reading and writing the file, telling a damaged one, and
 which basin the game opens on. Those tests use a simulated disk, with power cuts, failures and several
 windows saving at once. Every save checks that what it's about to write can be read back.
 
-For players' basins, these are only tested: what each edit does, titles, asking before replacing,
-the renaming when a title changes case, reading files, the list, which basin a best belongs to, and
-that the search is big enough and quick enough. Tests compare pars with the plain model's on random
-basins, feed the reader damaged files, and keep basins through power cuts and in several windows at
-once. A script gives the built game 200 basins, a pipe, a link and a huge file. That a basin's text
-reads back exactly as it was made is checked each time that one is kept.
+For players' basins, these are only tested: what each edit does, titles, that a kept basin really
+reaches its file, reading files, the list, which basin a best belongs to, and that the search is big
+enough and quick enough. Tests compare pars with the plain model's on random basins, feed the reader
+damaged files, and keep basins through power cuts and in several windows at once. A script gives the
+built game 200 basins, a pipe, a link and a huge file. That a basin's text reads back exactly as it
+was made is checked each time that one is kept.
 
-For trials, these are only tested: that `t` starts one, what ends it, the rules box, and asking before
-quitting. Tests press random keys in a trial, compare its screen with the kept basin's, and check that
-all else is as it was afterwards.
+For trials, these are only tested: that `t` starts one, what ends it, that keys don't reach the
+workshop behind it, that `b` does nothing, the rules box, and asking before quitting. Tests press
+random keys in a trial, compare its screen with the kept basin's, and check that all else is as it was
+afterwards.
 
 That a thick crease takes 3 to 5 turns, a thin one 1 or 2, and a petal has no gaps or repeats, is
 checked as each basin is loaded. The proofs rely on that check.
