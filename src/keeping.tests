@@ -131,3 +131,53 @@ test "two windows don't replace each other's basins unasked, and both list them"
   expect first.heading().ends_with("Yours Turn 0 · Par 11")
   expect second.heading().ends_with("Mine Turn 0 · Par 11")
 }
+
+const has_changed = "“Mine” has changed. Replace it?"
+
+// Returns a window that's asking whether to replace Mine with a basin of par 10.
+fn ask_about_mine() -> Window {
+  var window = Window()
+  window.press("e\rMine\r")
+  expect window.press("edd1\rMine\r").contains("Replace your basin “Mine”?")
+  window
+}
+
+// Has another window replace Mine with a basin of par 18, and returns the file.
+fn thicken_mine() -> Text {
+  var window = Window()
+  expect window.press("eddp\rMine\ry").contains("Turn 0 · Par 18")
+  thick = file("Mine") else panic("it's gone")
+  expect thick.contains("A thick W3 N3 S3 E3")
+  thick
+}
+
+test "y asks again if another window has replaced the basin since the question" {
+  var window = ask_about_mine()
+  thick = thicken_mine()
+  expect window.press("y").contains(has_changed) and file("Mine") == thick
+  window.press("y")
+  expect window.heading() == "Paper Lily Crossing · Mine Turn 0 · Par 10"
+  expect file("Mine") is some(text) and text.contains("A thin W1 N1 S1 E1")
+}
+
+test "declining to replace a basin that has changed asks for another title" {
+  var window = ask_about_mine()
+  _ = thicken_mine()
+  expect window.press("y\r ").contains(has_changed)
+  expect window.press(each("n", escape)).contains("What's its title?")
+  window.press("Yours\r")
+  expect window.heading() == "Paper Lily Crossing · Yours Turn 0 · Par 10"
+  window.pick(16)
+  expect window.heading() == "Paper Lily Crossing · Mine Turn 0 · Par 18"
+}
+
+test "one y is enough if the file has gone, or was damaged before the question" {
+  var window = ask_about_mine()
+  _ = Fs.files.swap_remove("{folder}/Mine.txt")
+  window.press("y")
+  expect window.heading() == "Paper Lily Crossing · Mine Turn 0 · Par 10"
+  kept = file("Mine")
+  Fs.write_file("{folder}/Mine.txt", "rubbish")
+  expect not window.press("e\rMine\ry").contains("Replace")
+  expect file("Mine") == kept and kept is not none
+}
