@@ -1,5 +1,7 @@
 // Keeps basins from the workshop, by its keys.
+import random
 import system { FakeDisk, FakeEnv }
+import tasks
 import ./basins
 import ./player { Window, escape, folder }
 import ./samples { one_step, side_step }
@@ -180,4 +182,58 @@ test "one y is enough if the file has gone, or was damaged before the question" 
   Fs.write_file("{folder}/Mine.txt", "rubbish")
   expect not window.press("e\rMine\ry").contains("Replace")
   expect file("Mine") == kept and kept is not none
+}
+
+// Makes Mine's file hold something, under either spelling, and returns its title and contents.
+fn write_rival(edit rng: random.Rng) -> (Text, Text) {
+  // One that's too large to be read differs from the others only in its last bytes.
+  too_large = "\n".repeat(70_000) + rng.below(1_000_000_000).zero_pad(9)
+  rivals: List<Text> = [
+    side_step,
+    side_step.replace("\n", "\r\n"),
+    one_step,
+    "rubbish",
+    "Rubbish",
+    "",
+    too_large,
+  ]
+  contents = rivals[rng.below(rivals.size)]
+  title = if rng.below(4) == 0 { "MINE" } else { "Mine" }
+  _ = tasks.sleep(1s)
+  Fs.files.retain((path, _) => path == "{folder}/{title}.txt")
+  Fs.write_file("{folder}/{title}.txt", contents)
+  (title, contents)
+}
+
+test "whatever happens to the file, y replaces just what it held when the question appeared" {
+  set_time_limit(120s)
+  var rng = random.new(2), changes = 0, rewrites = 0, deletions = 0
+  for _ in 0..150 {
+    var asked_about = write_rival(edit rng), window = Window()
+    expect window.press("edd1\rMine\r").contains("Replace your basin “{asked_about.0}”?")
+    loop {
+      var held = some(asked_about)
+      writes = rng.below(4)
+      for _ in 0..writes { held = write_rival(edit rng) }
+      if rng.below(8) == 0 {
+        Fs.files.clear()
+        held = none
+        deletions += 1
+      }
+
+      screen = window.press("y")
+      if held == asked_about and writes > 0 { rewrites += 1 }
+      if held == asked_about { break }
+      asked_about = held else break
+      expect Fs.files.size == 1 and file(asked_about.0) == asked_about.1
+      expect screen.contains("“{asked_about.0}” has changed. Replace it?")
+      changes += 1
+    }
+
+    expect window.heading() == "Paper Lily Crossing · Mine Turn 0 · Par 10"
+    expect Fs.files.size == 1 and file("Mine") == basins.all[0].plan.replace("W2", "W1") + "\n"
+  }
+
+  // The runs have to reach the hard cases.
+  expect changes > 100 and rewrites > 10 and deletions > 10
 }
