@@ -18,8 +18,8 @@ None.
    made in that basin.
 9. In the fifteen basins, the news of a turn that leaves the crossing going on always gives every
    shove, every sinking and any warning about the flower underfoot.
-10. A kept basin comes back exactly as it was made, and is never replaced unless the player agrees.
-    The fifteen never change.
+10. A kept basin comes back exactly as it was made. The game replaces only the version of a basin that
+    the player was asked about, and agreed to replace. The fifteen never change.
 11. No basin file, however wrong, crashes or freezes the game, or costs a best.
 12. The search for a par or a hint never guesses.
 13. A trial never costs an edit, or changes the crossing that waits behind the workshop.
@@ -76,6 +76,8 @@ None.
 - A basin that's replaced takes the new spelling of its title. If several files have the title in
   different cases, only one is replaced: the one that's spelled the same, or else the first. The
   question names it.
+- A basin has changed since the question if its file's bytes or its title's spelling differ. A file
+  that can't be read, such as one of over 64 KB, goes by its size, its time and its identity instead.
 
 ### Trials
 - A basin with no way across, or one that's too hard to tell, can't be tried, because of rule 6. The

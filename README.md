@@ -60,7 +60,9 @@ A flower has one to five creases, each taking 1 or 2 turns if it's thin, or 3 to
 side may repeat only straight after itself. An edit that breaks a rule is refused.
 
 A title has 1 to 17 English letters, digits, hyphens and inner spaces. If one of your basins has it
-already, in any case, the game asks before replacing that one.
+already, in any case, the game asks before replacing that one. If its file has changed by the time
+that you press `y`, nothing is written, and the game asks again. If the file has gone, `y` just keeps
+your basin.
 
 ### Trying a basin
 `t` starts a trial of the basin as it stands. It plays like any other crossing, but it's only
@@ -154,9 +156,10 @@ mostly only tested, as the next section says.
 - A basin in the workshop, or read from a file, has one beetle, one leaf and at most four flowers,
   whose creases keep the workshop's rules. The check of those rules refuses no basin that keeps them.
 - Each edit that changes the basin can be undone exactly, the latest first.
-- Keeping a basin saves over no file but the one that the game says you agreed to replace. That it
-  asks you first is only tested. If the title changes case, the file is then renamed, and it's only
-  tested that this replaces no other.
+- Keeping a basin saves over no file but the one that the game says you agreed to replace, and only
+  if a last look finds the version that you agreed to. It's only tested that it asks you first, that
+  the look tells versions apart, and that no other window can save between the look and the save. If
+  the title changes case, the file is then renamed, and it's only tested that this replaces no other.
 - Keeping closes the workshop only if the save reports success. Otherwise its basin and edits stay.
 - Picking or keeping a basin doesn't change this sitting's bests, and a refusal leaves the crossing
   as it was.

@@ -5,7 +5,7 @@ import ./crossing { Choice, Crossing }
 import ./pond { Move }
 import ./rated { Rated, Trouble }
 import ./sheet
-import ./shelf { Listed, Taken, Title }
+import ./shelf { Listed, Taken, Title, Version }
 import ./workshop { Workshop }
 
 // `own` has the players' basins as they were when the list opened, or is none if their folder
@@ -183,9 +183,9 @@ pub fn App.end_trial(edit self) {
   if edit @workshop is some(workshop) { workshop.trial = none }
 }
 
-// Saves the workshop's basin and starts it, or else has the workshop say why not. `agreed` is the
-// title of the basin that the player has agreed to replace.
-pub fn App.keep(edit self, title: Title, agreed: Text?) {
+// Saves the workshop's basin and starts it, or else has the workshop say why not. `agreed` is what
+// the player has agreed to replace.
+pub fn App.keep(edit self, title: Title, agreed: Version?) {
   // Unless the basin is kept, the workshop and the crossing behind it stay as they were.
   claim @best == old @best
   claim if @workshop is some(now) {
@@ -204,7 +204,7 @@ pub fn App.keep(edit self, title: Title, agreed: Text?) {
   workshop.question = none
   rated = Rated.keep(title, workshop.bench.made, agreed) catch e {
     match e {
-      Taken(taken) => workshop.question = :replace(title, taken.title)
+      Taken(taken) => workshop.question = :replace(title, taken.by, agreed is not none)
       Trouble(trouble) => workshop.notice = :unplayable(trouble)
       else => workshop.notice = :not_saved
     }

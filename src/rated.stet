@@ -5,7 +5,7 @@ import ./basins { Basin }
 import ./design { Design, Flaw }
 import ./plan
 import ./sheet { Misprint }
-import ./shelf { Taken, Title }
+import ./shelf { Taken, Title, Version }
 import ./solver
 
 pub type Trouble =
@@ -50,11 +50,9 @@ pub fn Rated.load(name: Str) -> Rated fails Trouble {
 }
 
 // Saves the basin once it has a par. `agreed` is as in `shelf.keep`.
-pub fn Rated.keep(title: Title, made: Design, agreed: Text?) -> Rated {
+pub fn Rated.keep(title: Title, made: Design, agreed: Version?) -> Rated {
   // The save checks this too, but the player shouldn't wait for a search before being asked.
-  if shelf.namesake(title) is some(existing) and agreed != existing {
-    fail Taken { title: existing }
-  }
+  if shelf.namesake(title) is some(existing) and agreed != existing { fail Taken { by: existing } }
 
   rated = Rated.of(title, made)
   shelf.keep(title, made, agreed)

@@ -21,8 +21,14 @@ const ending = ".txt"
 // the game.
 pub const max_file_kilobytes = 64
 
-// A player's basin has the title already, and this is how it spells it.
-pub data Taken { title: Text }
+// A file that can't be read, such as one that's too large, is known by its size, time and identity.
+pub type Contents = read(List<u8>) | unread(io.Stat)
+
+// What a basin's file held at one moment, and how it spelled the title.
+pub data Version { title: Text, contents: Contents }
+
+// A player's basin has the title already.
+pub data Taken { by: Version }
 
 // `title` is a file's name without its ending, and may be no Title. `plan` is none if the file
 // can't be read, or breaks a rule.
@@ -41,9 +47,11 @@ fn titles_in(folder: io.Folder) -> List<Text> {
     .sorted_by(title => (title.lower_ascii(), copy title))
 }
 
-fn read_in(folder: io.Folder, title: Str) -> Design {
-  sheet.read(folder.read("{title}{ending}", max_file_kilobytes * 1024))
+fn bytes_in(folder: io.Folder, title: Str) -> List<u8> {
+  folder.read("{title}{ending}", max_file_kilobytes * 1024)
 }
+
+fn read_in(folder: io.Folder, title: Str) -> Design { sheet.read(bytes_in(folder, title)) }
 
 // Returns the basins in the order of their titles, ignoring case.
 pub fn list() -> List<Listed> {
@@ -56,23 +64,37 @@ pub fn list() -> List<Listed> {
 
 pub fn load(title: Title) -> Design { read_in(io.Folder.open_to_read(place()), title) }
 
-// Files that were copied in by hand may share a title, so this prefers one with the same spelling.
-fn namesake_in(folder: io.Folder, title: Title) -> Text? {
-  titles = titles_in(folder)
-  if titles.has(title) { return title }
-  titles.first_where(other => other.equals_no_case_ascii(title))
+fn version_in(folder: io.Folder, title: Str) -> Version? {
+  contents = Contents.read(bytes_in(folder, title)) catch _ {
+    Contents.unread(try folder.stat("{title}{ending}"))
+  }
+
+  Version { title, contents }
 }
 
-// Returns the title of the basin that one with this title would replace.
-pub fn namesake(title: Title) -> Text? { namesake_in(try open(), title) }
+// Files that were copied in by hand may share a title, so this prefers one with the same spelling.
+fn namesake_in(folder: io.Folder, title: Title) -> Version? {
+  titles = titles_in(folder)
+  if titles.has(title) { return version_in(folder, title) }
+  version_in(folder, try titles.first_where(other => other.equals_no_case_ascii(title)))
+}
 
-// `agreed` is the title of the basin that the player has agreed to replace. If there's another in
-// the way, this fails with Taken.
-pub fn keep(title: Title, made: Design, agreed: Text?) {
-  // The only file that it writes over is the one that was agreed. `save_new` never replaces a file.
+// Returns what a basin with this title would replace.
+pub fn namesake(title: Title) -> Version? { namesake_in(try open(), title) }
+
+// `agreed` is what the player has agreed to replace. If anything else is in the way, this fails
+// with Taken.
+pub fn keep(title: Title, made: Design, agreed: Version?) {
+  // The only file that it writes over is the one that was agreed, and has just been found to be as
+  // it was then. `save_new` never replaces a file.
   claim before io.Folder.save(path: path) {
-    agreed is some(existing) and path == "{existing}{ending}"
+    agreed is some(version)
+      and path == "{version.title}{ending}"
+      and last version_in returned found
+      and found == agreed
   }
+
+  claim before version_in { io.Folder.lock returned _ }
 
   claim before io.Folder.rename { io.Folder.save returned _ }
   claim never uses files except [
@@ -92,13 +114,13 @@ pub fn keep(title: Title, made: Design, agreed: Text?) {
   as_cleanup(() => {
     folder = io.Folder.open_or_create(place())
 
-    // Without this, two windows could each find the title free, and keep it in different cases.
+    // Without this, another window could keep a basin between the look and the save.
     _lock = folder.lock()
     existing = namesake_in(folder, title) else return folder.save_new(name, plan)
-    if agreed != existing { fail Taken { title: existing } }
+    if agreed != existing { fail Taken { by: existing } }
 
     // In this order there's always just one file, and it has the old basin or the new one.
-    folder.save("{existing}{ending}", plan)
-    if existing != title { folder.rename("{existing}{ending}", name) }
+    folder.save("{existing.title}{ending}", plan)
+    if existing.title != title { folder.rename("{existing.title}{ending}", name) }
   })
 }

@@ -10,6 +10,10 @@ const basins = "/home/ada/.local/share/paper-lily/basins"
 
 fn shelved() -> List<(Text, Text?)> { list().map(listed => (listed.title, listed.plan)) }
 
+fn version(title: Str, contents: Str) -> Version {
+  Version { title, contents: :read(contents.bytes) }
+}
+
 test "a title has 1 to 17 English letters, digits, hyphens and inner spaces" {
   expect ["a", "-", "Side Step", "Z-9  to 0", "x".repeat(17)].all(text => is_title(text))
   text = each("", " ", " a", "a ", "x".repeat(18), "a_b", "a.b", "../a", "é", "a\tb", "a\n")
@@ -47,28 +51,32 @@ test "a basin is replaced only once that's agreed, and takes the new spelling" {
   Fs.ignores_case = each(false, true)
   title: Title = each("Quick", "quick")
   keep("Quick", sheet.read(side_step), none)
-  expect namesake(title) == "Quick"
-  expect keep(title, sheet.read(one_step), each<Text?>(none, "Other")) fails Taken {
-    title: "Quick",
-  }
-
+  quick = version("Quick", side_step)
+  expect namesake(title) == quick
+  other = each<Version?>(none, version("Other", side_step), version("Quick", walled_in))
+  expect keep(title, sheet.read(one_step), other) fails Taken { by: quick }
   expect shelved() == [("Quick", side_step)]
-  keep(title, sheet.read(one_step), "Quick")
+  keep(title, sheet.read(one_step), quick)
   expect shelved() == [(title, one_step)]
 }
 
 test "of two files with one title, only the one that was agreed is replaced" {
   for name in ["QUICK", "quick"] { Fs.write_file("{basins}/{name}.txt", side_step) }
-  expect namesake("Quick") == "QUICK" and namesake("quick") == "quick"
-  expect keep("quick", sheet.read(one_step), "QUICK") fails Taken { title: "quick" }
-  keep("quick", sheet.read(one_step), "quick")
+  (upper, lower) = (version("QUICK", side_step), version("quick", side_step))
+  expect namesake("Quick") == upper and namesake("quick") == lower
+  expect keep("quick", sheet.read(one_step), upper) fails Taken { by: lower }
+  keep("quick", sheet.read(one_step), lower)
   expect shelved() == [("QUICK", side_step), ("quick", one_step)]
 }
 
 test "a full disk leaves the old basin just as it was" {
   keep("Quick", sheet.read(side_step), none)
   Fs.free_bytes = 0
-  expect keep("quick", sheet.read(walled_in), "Quick") fails io.Error { reason: :full, .. }
+  expect keep("quick", sheet.read(walled_in), version("Quick", side_step)) fails io.Error {
+    reason: :full,
+    ..,
+  }
+
   expect shelved() == [("Quick", side_step)]
 }
 
@@ -76,7 +84,7 @@ test "a power cut at any point of a replacement leaves one whole basin, the new 
   keep("Quick", sheet.read(side_step), none)
   Disk.power_loss_after = each(0..20)
   var is_kept = true
-  keep("quick", sheet.read(one_step), "Quick") catch _ { is_kept = false }
+  keep("quick", sheet.read(one_step), version("Quick", side_step)) catch _ { is_kept = false }
   Disk.restart(each(0..10))
   expect shelved() == [("quick", one_step)]
     or (not is_kept and (shelved() == [("Quick", side_step)] or shelved() == [("Quick", one_step)]))
@@ -93,6 +101,22 @@ test "of windows that keep one title at once, at most one gets it, whatever fail
   })
 
   expect list().size <= 1
+  for at, (title, plan) in tries {
+    if kept[at] { expect shelved() == [(title, plan)] }
+  }
+}
+
+test "of windows that agree to replace one version at once, at most one does, whatever fails" {
+  keep("Mine", sheet.read(side_step), none)
+  tries: List<(Title, Text)> = [("Mine", one_step), ("Mine", walled_in)]
+  var kept = List<Bool>()
+  simulate(() => {
+    kept = tasks.map(tries, ((title, plan)) => {
+      keep(title, sheet.read(plan), version("Mine", side_step)) catch _ { return false }
+      true
+    })
+  })
+
   for at, (title, plan) in tries {
     if kept[at] { expect shelved() == [(title, plan)] }
   }

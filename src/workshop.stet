@@ -5,13 +5,13 @@ import ./design { Design }
 import ./grid { Side }
 import ./rated { Rated, Trouble }
 import ./sheet
-import ./shelf { Title }
+import ./shelf { Title, Version }
 
 pub type Question =
   | leave
   | quit
   | title(draft: Text, was_refused: Bool)
-  | replace(title: Title, existing: Text)
+  | replace(title: Title, existing: Version, has_changed: Bool)
 
 // The answer to the player's last key, if that was refused.
 pub type Notice = refused(Refusal) | unplayable(Trouble) | not_saved | not_tried(Trouble)

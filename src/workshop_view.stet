@@ -128,8 +128,13 @@ pub fn show_question(edit app: App) {
     }
     :quit => if confirm(edit app, "Quit, and lose your edits?") { ui.quit() }
     :title(draft, was_refused) => ask_for_title(edit app, draft, was_refused)
-    :replace(title, existing) => {
-      question = "Replace your basin “{existing}”?"
+    :replace(title, existing, has_changed) => {
+      question = if has_changed {
+        "“{existing.title}” has changed. Replace it?"
+      } else {
+        "Replace your basin “{existing.title}”?"
+      }
+
       if confirm(edit app, question, if_not: :title("", false)) { app.keep(title, existing) }
     }
   }
