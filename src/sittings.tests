@@ -1,6 +1,8 @@
 // Runs whole sittings of the real main, as processes that share a simulated disk.
 import extra/tui
-import server/scenarios { HostProcess, becomes_true, read_file, start_command, write_file }
+import server/scenarios {
+  HostProcess, becomes_true, main_host, read_file, start_command, write_file,
+}
 import ./main
 
 fn at_home(story: fn()) {
@@ -98,6 +100,58 @@ test "the game says when it can't read the bests, plays on, and leaves the file 
     press(second, "b", "best 11 ★")
     quit(second)
     expect read_file(bests_file) == "rubbish"
+  })
+}
+
+const not_saved = "Your best wasn't saved."
+
+// Returns a game that has crossed basin 1, and couldn't save that over the damaged bests.
+fn cross_unsaved() -> HostProcess {
+  main_host().edit_disk(disk => disk.write_file(bests_file, "rubbish"))
+  game = open_on("1. First Fold")
+  press(game, "dd  ddddddd", "Across in 11 turns! {not_saved}")
+  game
+}
+
+fn delete_bests() {
+  main_host().edit_disk(disk => { _ = disk.files.swap_remove(bests_file) })
+}
+
+// Returns what's on the terminal once the game has ended.
+fn left_behind(game: HostProcess) -> Text { screen_of(game).trim() }
+
+test "quitting saves a best that couldn't be saved before, but not a trial's" with scenarios {
+  (keys, status) = each(("q", 0), ("\x03", 130), ("edd1tdd dddddddqy", 0))
+  at_home(() => {
+    first = cross_unsaved()
+    delete_bests()
+    first.type_text(keys)
+    expect first.wait_for_exit(10s) == status and left_behind(first) == ""
+    press(open_on("2. Which Way?"), "b", "First Fold        par 11  best 11 ★")
+  })
+}
+
+test "quitting says so if a best still can't be saved, and leaves the file alone" with scenarios {
+  (keys, status) = each(("q", 0), ("\x03", 130))
+  at_home(() => {
+    game = cross_unsaved()
+    game.type_text(keys)
+    expect game.wait_for_exit(10s) == status and left_behind(game) == not_saved
+    expect read_file(bests_file) == "rubbish"
+  })
+}
+
+test "with no crossing, quitting prints nothing and makes no file" with scenarios {
+  was_damaged = each(false, true)
+  at_home(() => {
+    if was_damaged {
+      main_host().edit_disk(disk => disk.write_file(bests_file, "rubbish"))
+    }
+
+    game = open_on("1. First Fold")
+    delete_bests()
+    quit(game)
+    expect left_behind(game) == "" and read_file(bests_file) is none
   })
 }
 
