@@ -1,9 +1,13 @@
 // Runs whole sittings of the real main, as processes that share a simulated disk.
+import json
+import unix { SignalKind }
 import extra/tui
 import server/scenarios {
   HostProcess, becomes_true, main_host, read_file, start_command, write_file,
 }
+import ./bests { Bests }
 import ./main
+import ./samples { scored }
 
 fn at_home(story: fn()) {
   scenarios.run(main.main, autostart: false, settings: ["HOME=/home/ada"], story)
@@ -152,6 +156,43 @@ test "with no crossing, quitting prints nothing and makes no file" with scenario
     delete_bests()
     quit(game)
     expect left_behind(game) == "" and read_file(bests_file) is none
+  })
+}
+
+test "however and wherever a sitting ends, its bests are saved, or else it says that they aren't"
+    with scenarios {
+  set_time_limit(120s)
+  (keys, place, quit_keys) = each(
+    ("r", "Turn 0", "q"),
+    ("\r", "Which Way?", "q"),
+    ("b", "Basins", "q"),
+    ("?", "How to play", "q"),
+    ("e", "0 edits", "q"),
+    ("edd1\r", "What's its title?", "\x03"),
+    ("edd1tdd ddddddd", "Across in 10 turns!", "qy"),
+  )
+  signal = each<SignalKind?>(none, :hup, :term)
+  is_mended = each(false, true)
+  at_home(() => {
+    game = cross_unsaved()
+    press(game, "edd1\rQuick\r dd ddddddd", "Turn 11 · Par 10")
+    press(game, "b\x1b[H\r dd  ddddddd", "Across in 12 turns!")
+    press(game, keys, place)
+    if is_mended {
+      write_file(bests_file, json.encode(scored([(0, 13), (7, 11)])))
+    }
+
+    if signal is some(kind) { game.signal(kind) } else { game.type_text(quit_keys) }
+    expect game.wait_for_exit(10s) is not none
+    expect left_behind(game) == if is_mended { "" } else { not_saved }
+    contents = read_file(bests_file) else panic("it's gone")
+    if is_mended {
+      saved = json.decode_saved<Bests>(contents)
+      expect saved.turns_by_basin == Map.of_pairs([(0, 11), (7, 11)])
+      expect saved.turns_by_plan.values() == [11]
+    } else {
+      expect contents == "rubbish"
+    }
   })
 }
 
