@@ -23,7 +23,9 @@ None.
 11. No basin file, however wrong, crashes or freezes the game, or costs a best.
 12. The search for a par or a hint never guesses.
 13. A trial never costs an edit, or changes the crossing that waits behind the workshop.
-14. A trial writes no file, and changes no best.
+14. A trial writes no file, and changes no best. Quitting from one still saves the bests from before it.
+15. A best that can be saved when the player quits is saved, and what can't be read is never written
+    over.
 
 ## Other rules
 - In a turn the beetle moves first. Then every flower soaks, each opens a crease if it can, oldest
@@ -59,6 +61,7 @@ None.
   one that can't be read. In a player's basin, only a best of no turns does.
 - A save waits for another window's to finish, and then brings in that window's bests.
 - A best that wasn't saved is tried again whenever the beetle next reaches a leaf, except in a trial.
+  It's also tried as the game ends, even if that's by a signal or by closing the terminal.
 - The game touches no files outside its `paper-lily` folder, and its tests never touch a player's own.
 - In a window that's too small, only quitting works, so that no move is made unseen. It still asks
   first if the workshop has edits.

@@ -20,7 +20,7 @@ It needs a window of at least 80 by 24 with Unicode, and looks best in full colo
 | b | Pick any basin, and see your best crossings |
 | e | Open the workshop |
 | ? | Show the rules |
-| q | Quit |
+| q or Ctrl-C | Quit |
 
 ## How to play
 Reach the leaf ★ over stones, saucers and paper. Walking into a saucer tips its flower two squares
@@ -111,6 +111,9 @@ game in every window, and delete that file. Deleting the whole folder deletes yo
 If the game says that it couldn't read the saved bests, it leaves the file alone, and saves nothing
 until you mend or delete it.
 
+Quitting tries once more to save any best that isn't saved yet, even from the workshop or a trial. If
+that fails, the game still quits, and leaves "Your best wasn't saved." on the terminal.
+
 ## What's proved
 These hold for any basin and any flowers, on every turn that doesn't overflow a number. They're about
 what the game works out once it's given a move or an edit. The keys, the screen and the files are
@@ -191,9 +194,10 @@ paper and text don't vanish into their backgrounds on a terminal with only 16 or
 Also only tested are that thin paper lasts 9 turns and thick 20, that each of the fifteen can be
 crossed in its par and no faster, the move that a hint names, and the dialogs.
 
-So is the rest of saving: when it happens, reading and writing the file, telling a damaged one, and
-which basin the game opens on. Those tests use a simulated disk, with power cuts, failures and several
-windows saving at once. Every save checks that what it's about to write can be read back.
+So is the rest of saving: when it happens, including the last try as you quit, reading and writing the
+file, telling a damaged one, and which basin the game opens on. Those tests use a simulated disk, with
+power cuts, failures and several windows saving at once. Every save checks that what it's about to
+write can be read back.
 
 For players' basins, these are only tested: what each edit does, titles, that a kept basin really
 reaches its file, reading files, the list, which basin a best belongs to, and that the search is big

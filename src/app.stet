@@ -97,11 +97,13 @@ pub fn App.play(edit self, move: Move) -> ignorable Bool {
   true
 }
 
-// If this fails, `is_best_saved` says so, and the next save tries those bests again.
+pub fn App.has_unsaved_best(self) -> Bool { @best != @saved }
+
+// If this fails, `has_unsaved_best` says so, and the next save tries those bests again.
 pub fn App.save_bests(edit self) {
   claim @crossing == old @crossing
 
-  if @best == @saved { return }
+  if not @has_unsaved_best() { return }
   @saved = bests.save(@best) catch _ { return }
   @best = @saved
 }

@@ -8,6 +8,7 @@ import terminal
 import extra/term_ui as ui
 import ./app { App }
 import ./bests
+import ./news
 import ./shelf
 import ./view
 
@@ -23,9 +24,13 @@ const time_to_stop = 5s
 // Takes over the terminal, runs the view until it ends, and then puts the terminal back.
 fn run_on_screen(edit app: App) -> ui.Ending {
   (ending, received) = terminal.full_screen(time_to_stop, screen => with ScreenIo = screen.io() {
-    ui.run(edit app, (edit draft, edit provider) => with ui.View = edit provider {
+    how = ui.run(edit app, (edit draft, edit provider) => with ui.View = edit provider {
       view.show(edit draft)
     })
+
+    // In here, a signal leaves the save time to finish.
+    app.save_bests()
+    how
   })
 
   // If a signal stopped the program, it exits by that signal once main has returned.
@@ -38,6 +43,11 @@ pub fn main() -> u8 {
   var app = App.resume()
   ending = run_on_screen(edit app) catch e {
     return io.report(1, "paper-lily: can't use the terminal: {e}")
+  }
+
+  // The terminal may have gone, and that mustn't change the exit status.
+  if app.has_unsaved_best() {
+    io.write_stdout("{news.best_not_saved}\n") catch _ {}
   }
 
   match ending {

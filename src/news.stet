@@ -8,6 +8,8 @@ import ./water { Event }
 pub type Mood = calm | warning | success
 pub data News { text: Text, mood: Mood = :calm }
 
+pub const best_not_saved = "Your best wasn't saved."
+
 // `columns` is the room that there is on the line.
 pub fn latest(app: App, columns: Size) -> News {
   crossing = app.in_play()
@@ -80,7 +82,7 @@ fn praise(app: App) -> News {
   turns = app.in_play().attempt.turns.size
   par = app.in_play().basin().par
   (remark, mood) = if not app.is_in_trial() and not app.is_best_saved() {
-    ("Your best wasn't saved.", Mood.warning)
+    (best_not_saved, Mood.warning)
   } else if turns == par {
     ("That can't be beaten.", Mood.success)
   } else {
