@@ -216,3 +216,27 @@ test "of two windows that keep one title at once, one gets it and the other asks
     expect (kept[1] is not none) == screen_of(second).contains("Turn 0 · Par 10")
   })
 }
+
+test "Escape and the key that arrives with it both count, in a trial and in the list"
+    with scenarios {
+  (first, opened, keys, expected) = each(
+    ("et", "Trial", "h\x1b\x1b[Cd", "A's crease 1 of 4 is chosen."),
+    ("e", "Workshop", "t\x1b\x1b[Cd", "A's crease 1 of 4 is chosen."),
+    ("", "Turn 0", "b\x1bd", "Turn 1 · Par 11"),
+  )
+  at_home(() => {
+    game = open_on("1. First Fold")
+    press(game, first, opened)
+    press(game, keys, expected)
+    expect not screen_of(game).contains("Basins")
+  })
+}
+
+test "Alt-Backspace in a title deletes a word, and touches no edit" with scenarios {
+  at_home(() => {
+    game = open_on("1. First Fold")
+    press(game, "edd1\rMy one", "My one")
+    press(game, "\x1b\x7ftwo", "My two")
+    expect screen_of(game).contains("What's its title?") and screen_of(game).contains("1 edit")
+  })
+}

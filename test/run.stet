@@ -97,12 +97,34 @@ fn play_own_basins() {
   play("2. Which Way?", "b", "Quick                     best 10")
 }
 
+// Its par takes about half a second to find, and so does a hint.
+const slow = """
+  #########>.
+  #.......%%.
+  #...A#B..%.
+  #...#@#..%.
+  #...C#D..%.
+  #....#...%.
+  ######...%.
+
+  A thick W3 N3 E3 S3
+  B thick E3 N3 W3 S3
+  C thick W3 S3 E3 N3
+  D thick E3 S3 W3 N3
+  """
+
+fn type_during_search() {
+  io.save("{basins}/Zz slow.txt", slow)
+  play("2. Which Way?", pick_last + "eth\x1b\x1b[Cw", "B's crease 1 of 4 is chosen.")
+}
+
 fn main() {
   play("◂A▸", "etdd  ddddddd", "That can't be beaten. Press Enter for the workshop.")
   if io.exists("data") { panic("a trial wrote something") }
   play("◂A▸", "dd  ddddddd", "Across in 11 turns! That can't be beaten.")
   play("2. Which Way?", "b", "1 of 15 crossed")
   play_own_basins()
+  type_during_search()
 
   // A named pipe in the file's place mustn't hang the game.
   io.remove("data/paper-lily/bests.json")
