@@ -1,5 +1,6 @@
 // Runs whole sittings of the real main, as processes that share a simulated disk.
 import json
+import tasks
 import unix { SignalKind }
 import extra/tui
 import server/scenarios {
@@ -7,6 +8,7 @@ import server/scenarios {
 }
 import ./bests { Bests }
 import ./main
+import ./player
 import ./samples { scored }
 
 fn at_home(story: fn()) {
@@ -239,4 +241,48 @@ test "Alt-Backspace in a title deletes a word, and touches no edit" with scenari
     press(game, "\x1b\x7ftwo", "My two")
     expect screen_of(game).contains("What's its title?") and screen_of(game).contains("1 edit")
   })
+}
+
+// Types `first` and then Escape, and `next` after a gap. Returns the screen and any exit status.
+fn after_escape(first: Str, gap: Duration, next: Str) -> (Text, Int?) {
+  game = open_on("1. First Fold")
+  game.type_text(first + "\x1b" + if gap == 0s { next } else { "" })
+  if gap > 0s {
+    _ = tasks.sleep(gap)
+    game.type_text(next)
+  }
+
+  status = game.wait_for_exit(2s)
+  (screen_of(game), status)
+}
+
+fn expect_two_keys(first: Str, gap: Duration, next: Str) {
+  at_home(() => {
+    main_host().edit_disk(disk => disk.write_file("{player.folder}/Mine.txt", "rubbish"))
+    expect after_escape(first, gap, next) == after_escape(first, 2s, next)
+  })
+}
+
+test "on every screen, Escape and a key do the same together as they do apart" with scenarios {
+  set_time_limit(120s)
+  first = each("dd", "ddb", "dd?", "dde", "edd1", "edd1q", "edd1td", "edd1td?", "edd1\rMy one")
+  next = each("d", "q", "\r", "\x7f", "\x03", "\x1b", "\x1b\x7f", "\x1b[C", "\x1bOC")
+
+  // That's Alt-Backspace in a title, the one exception.
+  if first.ends_with("My one") and next == "\x7f" { return }
+  expect_two_keys(first, 0s, next)
+}
+
+// Escape leads from this question to a title, which shows whatever is typed next.
+const up_to_question = "edd1\rMine\r"
+
+test "whichever character follows Escape, it's a key of its own" with scenarios {
+  set_time_limit(120s)
+  expect_two_keys(up_to_question, 0s, "{Char(u8(each(32..127)))}")
+}
+
+test "however soon typing or a paste follows Escape, none of it is lost" with scenarios {
+  set_time_limit(120s)
+  next = each("Yours", "Other", "O", "Pond", "é", "\x1b[200~Pasted\x1b[201~")
+  expect_two_keys(up_to_question, each(0s, 10ms, 50ms, 80ms), next)
 }
