@@ -22,6 +22,14 @@ It needs a window of at least 80 by 24 with Unicode, and looks best in full colo
 | ? | Show the rules |
 | q or Ctrl-C | Quit |
 
+Escape and the next key count as two keys, however soon one follows the other. There are limits, since
+a terminal sends other keys as Escape and some more:
+- Alt with a key counts as Escape and then that key.
+- While you're typing a title, Alt-Backspace deletes a word. So does Escape with Backspace straight
+  after it, within about a twentieth of a second.
+- If Escape and two or more keys arrive together, and spell one of the terminal's own sequences, they
+  count as that. So Escape, `[` and `C` are →, and so are Escape, `O` and `C`.
+
 ## How to play
 Reach the leaf ★ over stones, saucers and paper. Walking into a saucer tips its flower two squares
 beyond it. Each flower has a card:
@@ -210,6 +218,9 @@ For trials, these are only tested: that `t` starts one, what ends it, that keys 
 workshop behind it, that `b` does nothing, the rules box, and asking before quitting. Tests press
 random keys in a trial, compare its screen with the kept basin's, and check that all else is as it was
 afterwards.
+
+That Escape and the next key count as two is only tested, by typing them together and apart on each
+screen, and comparing what the game shows.
 
 That a thick crease takes 3 to 5 turns, a thin one 1 or 2, and a petal has no gaps or repeats, is
 checked as each basin is loaded. The proofs rely on that check.

@@ -3,6 +3,7 @@ import extra/term_ui as ui
 import ./app { App }
 import ./basins
 import ./flower { Paper }
+import ./keyboard
 import ./shelf { Listed }
 import ./workshop_view
 
@@ -84,7 +85,7 @@ fn basin_row(number: Str, title: Str, par: Int?, best: Size?) -> Text {
 }
 
 fn close_keys(edit app: App) {
-  if ui.is_pressed(:escape, help: "back") { app.dialog = none }
+  if keyboard.is_pressed(:escape, help: "back") { app.dialog = none }
   if ui.is_pressed(:char('q'), help: "quit") { workshop_view.quit(edit app) }
   ui.key_help()
 }

@@ -286,3 +286,37 @@ test "however soon typing or a paste follows Escape, none of it is lost" with sc
   next = each("Yours", "Other", "O", "Pond", "é", "\x1b[200~Pasted\x1b[201~")
   expect_two_keys(up_to_question, each(0s, 10ms, 50ms, 80ms), next)
 }
+
+test "an arrow or Alt-Backspace is one key, even if its bytes arrive one by one" with scenarios {
+  (first, key, next, expected) = each(
+    ("", "\x1b[C", "", "Turn 1 ·"),
+    ("", "\x1bOC", "", "Turn 1 ·"),
+    ("edd1\rMy one way" + "\x1b[D".repeat(4), "\x1b\x7f", "own", "My own way"),
+  )
+  at_home(() => {
+    game = open_on("1. First Fold")
+    game.type_text(first)
+    for byte in key.bytes {
+      _ = tasks.sleep(10ms)
+      game.type_bytes([byte])
+    }
+
+    press(game, next, expected)
+  })
+}
+
+test "Escape, a pause and Backspace leave a title, and undo an edit" with scenarios {
+  at_home(() => {
+    (screen, _) = after_escape("edd1\rMy one", 100ms, "\x7f")
+    expect screen.contains("0 edits") and not screen.contains("What's its title?")
+  })
+}
+
+test "a paste is never keys, and nor is a terminal's reply" with scenarios {
+  sent = each("\x1b[200~dd\x1b\x7f\x1bOq\x1b[201~", "\x1b]11;rgb:dddd/eeee/bbbb\x07", "\x1b[?1;2c")
+  at_home(() => {
+    game = open_on("1. First Fold")
+    press(game, "d{sent}b", "Basins")
+    expect screen_of(game).contains("Turn 1 ·")
+  })
+}
