@@ -36,6 +36,23 @@ pub const walled_in = """
 
   """
 
+// Its four flowers can shove each other in one turn, as some of them sink.
+pub const busy = """
+  ...........
+  ...........
+  ....A@C....
+  ....B#D....
+  .....>.....
+  ...........
+  ...........
+
+  A thin W2 W2 S2
+  B thin W2 W2 E2 S2 N1
+  C thick E5 E5 S4
+  D thick E4 E4 N3
+
+  """
+
 // It has no flowers, and its par is 1.
 pub const one_step = """
   @>.........

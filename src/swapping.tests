@@ -2,7 +2,7 @@
 import system { FakeDisk, FakeEnv }
 import ./basins
 import ./player { Window, escape, folder }
-import ./samples { one_step, side_step, walled_in }
+import ./samples { busy, one_step, side_step, walled_in }
 
 with Env = FakeEnv { vars: Map.of_pairs([("HOME", "/home/ada")]) },
   Fs, Disk, FileInfo, FileControl = FakeDisk.new()
@@ -170,4 +170,21 @@ test "a hint says when it's too hard to tell, and the crossing goes on" {
   window.press("dsh")
   expect window.news() == "Hint: it's too hard to tell from here."
   expect window.press("uh").contains("turns away.)")
+}
+
+test "a busy turn's news leaves out shoves, and not a sinking" {
+  set_time_limit(120s)
+  (keys, expected) = each(
+    ("dasdaadwa_____", "C shoves D south. D shoves C north. B shoves A north. B sinks."),
+    ("dasdaadwa_saaw", "A sinks in 3 turns. C shoves D south. D shoves C north. B sinks."),
+    (
+      "d______asdaadwa_saaw",
+      "A sinks in 3 turns. D shoves C north. B shoves A north. C sinks. B sinks.",
+    ),
+  )
+  copy_in("Busy", busy)
+  var window = Window()
+  window.pick(16)
+  window.press(keys.replace("_", " "))
+  expect window.news() == expected
 }
