@@ -1,4 +1,4 @@
-import ./grid { Square }
+import ./grid { Side, Square }
 import ./moves
 
 // A is tipped three turns before B, so it sinks first.
@@ -30,4 +30,31 @@ test "as the line gets shorter, it loses waits from the end, then openings, and 
   size = lines[index].size
   expect report_turn("Step off A now!", events, size) == lines[index]
   expect report_turn("Step off A now!", events, size - 1) == lines[min(index + 1, 4)]
+}
+
+// Returns every list of what the named flowers can do in a turn. East and west are as long as each
+// other to tell, and so are north and south.
+fn all_deeds(names: [Char]) -> List<List<Event>> {
+  name = names.last() else return [[]]
+  deeds = [Side.north, Side.east].flat_map(side => [
+    Event.opened(name, side),
+    Event.waited(name, side),
+    Event.shoved(name, 'A', side),
+  ])
+  all_deeds(names[..names.size - 1])
+    .flat_map(earlier => [earlier] + deeds.map(deed => earlier + [deed]))
+}
+
+test "whatever four flowers do, the news fits, with every sinking and any warning" {
+  set_time_limit(120s)
+  names = "ABCD".char_list()
+  danger = each<Text?>(none, "Step off A now!", "A sinks in 3 turns.")
+  sunk = names[..each(0..=4)]
+  sinkings = sunk.map(name => Event.sank(name, Square { x: 0, y: 0 }))
+  for deeds in all_deeds(names) {
+    line = report_turn(danger, deeds + sinkings, 78)
+    expect line.size <= 78 and line.starts_with(danger else "")
+    expect line.ends_with(sunk.map(name => "{name} sinks.").join(" "))
+    expect line.is_empty() or line.ends_with(".") or line == danger
+  }
 }
