@@ -16,8 +16,8 @@ None.
 7. Undoing a restart puts the crossing back exactly as it was, with all its turns.
 8. A saved best never gets worse and is never lost, and it's the length of a crossing that was really
    made in that basin.
-9. In the fifteen basins, the news of a turn that leaves the crossing going on always gives every
-   shove, every sinking and any warning about the flower underfoot.
+9. In any basin, the news of a turn that leaves the crossing going on gives every sinking and any
+   warning about the flower underfoot, in whole sentences. In the fifteen, it also gives every shove.
 10. A kept basin comes back exactly as it was made. The game replaces only the version of a basin that
     the player was asked about, and agreed to replace. The fifteen never change.
 11. No basin file, however wrong, crashes or freezes the game, or costs a best.
@@ -44,8 +44,8 @@ None.
   shows one number. It prefers a crease that's soaking, then a floating flower to a dry one, and
   then the younger flower.
 - The map may hide a number that isn't soaking, or one beyond the rim, since the cards show them all.
-- News that doesn't fit on its line leaves out waits, the last one first, and then openings, the last
-  one first, until it fits. The rest keep their order, and are only cut if they still don't fit.
+- News that doesn't fit on its line leaves out waits, then openings and then shoves, each time the last
+  one first, until it fits. The rest keep their order.
 - The beetle refuses to walk into water, reeds or the rim, which takes no turn.
 - Undo at turn 0 brings back the crossing that the last restart threw away, even if it had ended. Its
   turns can then be undone one by one, and so can any restarts before it.

@@ -194,10 +194,12 @@ Tests play every basin by its keys, along its shortest route and astray from it.
 compare the flowers, the beetle, the labels, the cards and the line of news with a plain model that
 shares no code with the game. Another test compares the rules with that model on random basins.
 
-One test visits every position that a player can reach, and checks that each soaking crease's number
-is on the map, unless it points beyond the rim. Another plays every turn that leaves a crossing
-going on, and checks that the news gives each shove, each sinking and any warning. Others check that
-paper and text don't vanish into their backgrounds on a terminal with only 16 or 256 colors.
+In the fifteen, one test visits every position that a player can reach, and checks that each soaking
+crease's number is on the map, unless it points beyond the rim. Another plays every turn that leaves a
+crossing going on, and checks that the news gives each shove, each sinking and any warning. In a
+player's basin the news may leave out shoves, and a test of all that four flowers can do in a turn
+checks that the sinkings and the warning fit. Others check that paper and text don't vanish into their
+backgrounds on a terminal with only 16 or 256 colors.
 
 Also only tested are that thin paper lasts 9 turns and thick 20, that each of the fifteen can be
 crossed in its par and no faster, the move that a hint names, and the dialogs.

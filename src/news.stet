@@ -49,7 +49,8 @@ pub fn latest(app: App, columns: Size) -> News {
   News { text, mood: if danger is none { :calm } else { :warning } }
 }
 
-// Shoves come first. If the turn doesn't fit, waits are left out and then openings, from the end.
+// Shoves come first. If the turn doesn't fit, it loses waits, openings and then shoves, from the
+// end.
 fn report_turn(danger: Text?, events: [Event], columns: Size) -> Text {
   var told = events.sorted_by(event => event is not :shoved(_, _, _))
   loop {
@@ -57,6 +58,7 @@ fn report_turn(danger: Text?, events: [Event], columns: Size) -> Text {
     if text.char_count() <= columns { return text }
     spare = told.find_last_where(event => event is :waited(_, _))
       else told.find_last_where(event => event is :opened(_, _))
+      else told.find_last_where(event => event is :shoved(_, _, _))
       else return text
     _ = told.remove(spare)
   }

@@ -10,26 +10,29 @@ test "the warning is about the flower underfoot, and not about an older one" {
   expect danger_underfoot(pond) == warning
 }
 
-test "as the line gets shorter, it loses waits from the end, then openings, and nothing else" {
+test "as the line gets shorter, it loses waits from the end, then openings, then shoves, and no more" {
   events: List<Event> = [
     :opened('A', :east),
     :waited('B', :west),
     :opened('C', :west),
     :waited('D', :east),
     :shoved('E', 'A', :east),
+    :shoved('F', 'C', :west),
     :sank('B', Square { x: 0, y: 0 }),
   ]
-  lines = [
+  with_shoves = [
     "A opens east. B waits for room to the west. C opens west. D waits for room to the east. ",
     "A opens east. B waits for room to the west. C opens west. ",
     "A opens east. C opens west. ",
     "A opens east. ",
     "",
-  ].map(middle => "Step off A now! E shoves A east. {middle}B sinks.")
+  ].map(rest => "E shoves A east. F shoves C west. {rest}")
+  lines =
+    (with_shoves + ["E shoves A east. ", ""]).map(middle => "Step off A now! {middle}B sinks.")
   index = each(0..lines.size)
   size = lines[index].size
   expect report_turn("Step off A now!", events, size) == lines[index]
-  expect report_turn("Step off A now!", events, size - 1) == lines[min(index + 1, 4)]
+  expect report_turn("Step off A now!", events, size - 1) == lines[min(index + 1, 6)]
 }
 
 // Returns every list of what the named flowers can do in a turn. East and west are as long as each

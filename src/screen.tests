@@ -10,8 +10,10 @@ import ./basins
 import ./moves
 import ./palette { Tint }
 import ./picture
+import ./player as window
 import ./plain { Game, Sketch, Spot }
 import ./pond { Pond }
+import ./samples
 import ./solver
 import ./view
 
@@ -258,7 +260,7 @@ fn news_that_fits(game: Game, room: Int) -> Text {
   var sentences = warnings(game)
   sentences += game.model.news.filter(sentence => sentence.contains("shoves"))
   sentences += game.model.news.filter(sentence => not sentence.contains("shoves"))
-  for word in ["waits", "opens"] {
+  for word in ["waits", "opens", "shoves"] {
     for index in reverse 0..sentences.size {
       if sentences.join(" ").size > room and sentences[index].contains(word) {
         _ = sentences.remove(index)
@@ -353,6 +355,28 @@ test "on every turn that a player can play, the news gives each shove, sinking a
       expect line == news_that_fits(game, room)
     }
   })
+}
+
+test "on every turn in a busy basin, the news gives each sinking and warning" {
+  set_time_limit(120s)
+  Fs.write_file("{window.folder}/Busy.txt", samples.busy)
+  var app = App.new(), seen = Set<Pond>(), heard = Set<List<Text>>(), shortened = 0
+  app.pick_own("Busy")
+  each_turn(edit app, Game(samples.busy.trim_end()), edit seen, (played, game) => {
+    if not heard.add(warnings(game) + game.model.news) { return }
+    line = news_line(played, 80)
+    expect line == news_that_fits(game, 78)
+    for sentence in warnings(game) + game.model.news.filter(told => told.contains("sinks")) {
+      expect line.contains(sentence)
+    }
+
+    if game.model.news.any(told => told.contains("shoves") and not line.contains(told)) {
+      shortened += 1
+    }
+  })
+
+  // The turns have to reach the hard case.
+  expect shortened >= 3
 }
 
 fn news_line(take app: App, columns: Int) -> Text {
