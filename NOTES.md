@@ -73,7 +73,7 @@ None.
   other flowers keep their letters. A basin may have no flowers.
 - A new flower is thin, with the one crease →1. A new crease goes at the bottom, and takes the fewest
   turns that its paper allows.
-- Only y answers a question with yes. Ctrl-C quits without asking.
+- Only y answers a question with yes.
 - A title that breaks the rule is refused, and isn't trimmed. Declining to replace a basin asks for
   another title.
 - A basin that's replaced takes the new spelling of its title. If several files have the title in

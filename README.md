@@ -20,7 +20,8 @@ It needs a window of at least 80 by 24 with Unicode, and looks best in full colo
 | b | Pick any basin, and see your best crossings |
 | e | Open the workshop |
 | ? | Show the rules |
-| q or Ctrl-C | Quit |
+| q | Quit |
+| Ctrl-C | Quit without asking, even if the workshop has edits |
 
 Escape and the next key count as two keys, however soon one follows the other. There are limits, since
 a terminal sends other keys as Escape and some more:
@@ -44,7 +45,8 @@ crease at 0 is waiting for room. Par is the fewest turns that a basin can be cro
 To cross the first basin, press → twice, Space twice, and → seven times.
 
 ## The workshop
-`e` opens it on a copy of the current basin's start. Your crossing waits until you come back.
+`e` opens it on a copy of the current basin's start. Your crossing waits until you come back. But
+keeping a basin starts it, which ends the crossing that was waiting.
 
 | Key | What it does |
 |-|-|
