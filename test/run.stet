@@ -89,6 +89,7 @@ fn play_own_basins() {
   play("2. Which Way?", pick_last, "X pipe: That's a folder, a link or a pipe")
   io.open_to_write("{basins}/Y huge.txt").resize(1 << 33)
   play("2. Which Way?", pick_last, "Y huge: Its file is over 64 KB")
+  if play("2. Which Way?", "e\rY huge\ry", "Crossing · Y huge") > 5s { panic("replacing is slow") }
   io.remove("{basins}/Y huge.txt")
   file_details.make_symlink("../bests.json", "{basins}/Z link.txt")
   play("2. Which Way?", pick_last, "Z link: That's a folder, a link or a pipe")
