@@ -108,6 +108,38 @@ test "only y replaces a basin, or even a file that isn't one" {
   expect file("Mine") == contents and Fs.changes_tried == 0
 }
 
+test "q asks to quit in place of the question about replacing, and n goes back to the workshop" {
+  var window = Window()
+  window.press("edd1\rMine\r")
+  workshop = window.press("eddp")
+  expect window.press("\rMine\r").contains("Replace your basin “Mine”?")
+  expect window.press("q").contains("Quit, and lose your edits?")
+  expect window.press("n") == workshop and window.heading().ends_with("Workshop 1 edit")
+  expect file("Mine") is some(text) and text.contains("A thin W1 N1 S1 E1")
+}
+
+test "a title waits unchanged while the window is too small" {
+  var window = Window()
+  asking = window.press("edd1\rMy")
+  window.session.resize((70, 20))
+  expect window.press("x").contains("Enlarge")
+  window.session.resize((80, 24))
+  expect window.press("") == asking and asking.contains("What's its title?")
+  window.press("\r")
+  expect window.heading() == "Paper Lily Crossing · My Turn 0 · Par 10"
+}
+
+test "a crossing outlives its file, and the list then opens at the first of the fifteen" {
+  var window = Window()
+  window.press("edd1\rMine\rdd")
+  _ = Fs.files.swap_remove("{folder}/Mine.txt")
+  window.press(" ddddddd")
+  expect window.news() == "Across in 10 turns! That can't be beaten. Press Enter for your scores."
+  expect window.own_rows().is_empty() and window.press("\r").contains("15. The Far Rim")
+  window.press("\r")
+  expect window.heading() == "Paper Lily Crossing · 1. First Fold Turn 0 · Par 11"
+}
+
 test "keeping the current basin again is a restart, and keeping another forgets the crossing" {
   Fs.write_file("{folder}/Mine.txt", one_step)
   var window = Window()

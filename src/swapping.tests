@@ -53,6 +53,26 @@ test "a file that's wrong is refused with its own reason, and the crossing goes 
   expect window.press(" ddddddd").contains("Across in 11 turns!")
 }
 
+fn side_step_with(part: Str, changed: Str) -> List<u8> {
+  side_step.replace(part, changed).into_bytes()
+}
+
+test "the news names the square, the letter or the line that's wrong in a file" {
+  (contents, reason) = each<(List<u8>, Str)>(
+    (side_step_with("@#A", "@xA"), "Row 3 has a square that isn't . # % > @ or A to D."),
+    (side_step_with("@#A", "@AA"), "A is on the map more than once."),
+    (side_step_with(">", "#"), "There has to be just one leaf, >."),
+    (side_step_with(".B.", "..."), "B has a line, but isn't on the map."),
+    (side_step_with("A thin W1 E1", "A"), "Line 9 should be a flower, such as A thin W2 E1."),
+    (side_step_with("B thick", "A thick"), "A has more than one line."),
+    ([0xff, 0xfe], "Its file isn't UTF-8 text."),
+  )
+  copy_in("Side Step", contents)
+  var window = Window()
+  window.pick(16)
+  expect window.news() == "Side Step: {reason}"
+}
+
 test "a file whose name isn't a title is listed harmlessly, and refused" {
   copy_in(each("a_b", "x".repeat(200), " a", "\x1b[2J\n\u{202e}", "蓮"), side_step)
   var window = Window()
@@ -72,6 +92,28 @@ test "a file is read again as it's picked, and a refusal shows even after a cros
   _ = Fs.files.swap_remove("{folder}/Mine.txt")
   window.press("\r")
   expect window.news() == "Mine: Its file is gone."
+}
+
+test "a refusal takes a hint's place, and stays until the crossing has something else to say" {
+  copy_in("Mine", "rubbish")
+  refusal = "Mine: The map needs 7 rows and then a blank line, but has 1."
+  (first, next, expected) = each<(Str, Str, Str)>(
+    ("ddh", "", refusal),
+    ("ddh", "h", "Hint: wait  (The leaf is 9 turns away.)"),
+    ("ddh", " ", "A opens west."),
+    ("ddh", "w", "There's nothing to stand on there."),
+    ("ddh", "u", ""),
+    ("ddh", "r", ""),
+    ("ddh", "b\r", ""),
+    ("ddh", "\r", refusal),
+    ("dd  ddddddd", "h", refusal),
+    ("dd  ddddddd", "\r", ""),
+  )
+  var window = Window()
+  window.press(first)
+  window.pick(16)
+  window.press(next)
+  expect window.news() == expected
 }
 
 test "the fifteen can still be picked if the folder of basins can't be read" {

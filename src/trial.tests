@@ -22,6 +22,16 @@ test "t tries the basin as it stands, and Enter at the leaf goes back to its edi
   expect window.card(0) == "←2 ↑1 ↓1 →1" and Fs.changes_tried == 0
 }
 
+test "the leaf can take a flower's place for a trial, and undo brings the flower back" {
+  var window = Window()
+  expect not window.press("edd>").contains("lasts 9") and window.card(0) == ""
+  window.press("t")
+  expect window.heading() == trial_at(0, 2)
+  window.press("dd")
+  expect window.news() == "Across in 2 turns! That can't be beaten. Press Enter for the workshop."
+  expect window.press("\ru").contains("A  thin  lasts 9") and window.card(0) == "←2 ↑1 ↓1 →1"
+}
+
 test "the crossing waits behind a trial of its own basin, and gets no best from it" {
   var window = Window()
   window.press("dd et")
@@ -167,6 +177,20 @@ test "a trial neither saves nor mentions a best that's still unsaved" {
   window.press("\r")
   expect window.press(escape) == crossing and Fs.changes_tried == changes
   expect window.press("b").contains("best 13")
+}
+
+test "the warning about unreadable bests waits behind a trial, until the crossing goes on" {
+  warning = "Couldn't read the saved bests, so they're left as they are."
+  Fs.write_file("/home/ada/.local/share/paper-lily/bests.json", "rubbish")
+  var window = Window()
+  expect window.news() == warning
+  window.press("et")
+  expect window.heading() == trial_at(0, 11) and window.news() == ""
+  window.press(each("", "d", "u", "r", "h") + "e")
+  window.press(escape)
+  expect window.news() == warning
+  window.press("u")
+  expect window.news() == ""
 }
 
 test "a trial doesn't give its par to the same basin in the list" {

@@ -69,6 +69,19 @@ test "the chosen crease is underlined, and a new one has a plus" {
   expect beside_picture(window.press("a").lines()[4]) == ""
 }
 
+test "the news says what can be done at the cursor, and undo goes back to where the edit was made" {
+  var window = Window()
+  window.press("e")
+  expect window.news() == "Paint the square at the cursor, or move onto a flower to fold it."
+  window.press("dd+")
+  expect window.news() == "Press a capital N, E, S or W to give A a last crease on that side."
+  window.press("\t1aaw")
+  expect window.heading().ends_with("Workshop 1 edit") and window.news().starts_with("Paint")
+  window.press("u")
+  expect window.news() == "A's crease 1 of 4 is chosen."
+  expect window.heading().ends_with("Workshop 0 edits") and window.card(0) == "←2 ↑1 ↓1 →1"
+}
+
 test "an edit that breaks a rule is refused with the reason, and leaves nothing to undo" {
   (number, keys, reason) = each(
     (1, "dd+W", "A's west would repeat, but not straight after itself."),
