@@ -1,6 +1,5 @@
 // A terminal with only 16 or 256 colors is sent the nearest ones, so two tints can become one.
 import colors { ColorSupport }
-import extra/term_ui as ui
 import extra/tui { Frame, Run, Style }
 import ./app { App }
 import ./attempt { Attempt }
@@ -10,7 +9,7 @@ import ./palette
 import ./picture
 import ./plan
 import ./solver
-import ./view
+import ./window { Window }
 
 fn as_sent(color: tui.Color, support: ColorSupport) -> Text {
   tui.format_runs([Run { text: "x", style: Style { color } }], support)
@@ -54,11 +53,12 @@ test "a flower of any dye and paper can be seen from dry to sunk" {
 
 test "the whole screen can be read, all the way across each basin" {
   set_time_limit(120s)
-  var app = App.new(), session = ui.Session.new((80, 24))
-  app.start_basin(each(0..basins.all.size))
-  for move in solver.shortest_route(app.crossing.attempt.pond) else panic("it can't be crossed") {
-    app.play(move)
-    frame = session.render((edit provider) => with ui.View = edit provider { view.show(edit app) })
+  var window = Window.showing(App.new())
+  window.app.start_basin(each(0..basins.all.size))
+  start = window.app.crossing.attempt.pond
+  for move in solver.shortest_route(start) else panic("it can't be crossed") {
+    window.app.play(move)
+    frame = window.frame_after("")
     expect unseen(frame, :ansi16) == "" and unseen(frame, :ansi256) == ""
   }
 }

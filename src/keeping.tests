@@ -3,7 +3,7 @@ import random
 import system { FakeDisk, FakeEnv }
 import tasks
 import ./basins
-import ./player { Window, escape, folder }
+import ./window { Window, escape, folder, own_rows_on }
 import ./samples { one_step, side_step }
 
 with Env = FakeEnv { vars: Map.of_pairs([("HOME", "/home/ada")]) },
@@ -135,7 +135,7 @@ test "a crossing outlives its file, and the list then opens at the first of the 
   _ = Fs.files.swap_remove("{folder}/Mine.txt")
   window.press(" ddddddd")
   expect window.news() == "Across in 10 turns! That can't be beaten. Press Enter for your scores."
-  expect window.own_rows().is_empty() and window.press("\r").contains("15. The Far Rim")
+  expect own_rows_on(window.press("\r")).is_empty()
   window.press("\r")
   expect window.heading() == "Paper Lily Crossing · 1. First Fold Turn 0 · Par 11"
 }

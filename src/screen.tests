@@ -2,7 +2,6 @@
 // plain model.
 import random
 import system { FakeDisk, FakeEnv }
-import extra/term_ui as ui
 import extra/tui { Frame, Style }
 import ./app { App }
 import ./attempt { Attempt }
@@ -10,12 +9,11 @@ import ./basins
 import ./moves
 import ./palette { Tint }
 import ./picture
-import ./player as window
 import ./plain { Game, Sketch, Spot }
 import ./pond { Pond }
 import ./samples
 import ./solver
-import ./view
+import ./window { Window, folder, news_row }
 
 // The bests are saved on a disk in memory.
 with Env = FakeEnv { vars: Map.of_pairs([("HOME", "/home/ada")]) },
@@ -24,16 +22,17 @@ with Env = FakeEnv { vars: Map.of_pairs([("HOME", "/home/ada")]) },
 data Cell { char: Char, style: Style }
 type Cells = List<List<Cell>>
 
-// `history` has the model after each turn, and starts with the basin as it was laid out.
-type Player { app: App, session: ui.Session, history: List<Game> }
+// A window and the plain model, which are given the same moves. `history` has the model after each
+// turn, and starts with the basin as it was laid out.
+type Pair { window: Window, history: List<Game> }
 
-fn Player.new(basin: Size) -> Player {
+fn Pair.new(basin: Size) -> Pair {
   var app = App.new()
   app.start_basin(basin)
-  Player { app, session: ui.Session.new((80, 24)), history: [Game(basins.all[basin].plan)] }
+  Pair { window: Window.showing(app), history: [Game(basins.all[basin].plan)] }
 }
 
-fn Player.game(self) -> read Game { @history[@history.size - 1] }
+fn Pair.game(self) -> read Game { @history[@history.size - 1] }
 
 table key_for(letter: u8) -> Str {
   'N'  => "w"
@@ -43,28 +42,27 @@ table key_for(letter: u8) -> Str {
   else => " "
 }
 
-fn Player.play(edit self, letter: u8) {
+fn Pair.play(edit self, letter: u8) {
   var game = copy @game()
   refusal = game.play(letter)
   if refusal is none { @history.push(game) }
-  @press(key_for(letter), refusal)
+  @press_and_compare(key_for(letter), refusal)
 }
 
-fn Player.undo(edit self) {
+fn Pair.undo(edit self) {
   if @history.size > 1 { _ = @history.pop() }
-  @press("u")
+  @press_and_compare("u")
 }
 
-fn Player.press(edit self, key: Str, refusal: Text? = none) {
-  @session.send_keys(key)
-  frame = @session.render((edit provider) => with ui.View = edit provider { view.show(edit @app) })
+fn Pair.press_and_compare(edit self, key: Str, refusal: Text? = none) {
+  frame = @window.frame_after(key)
   expect frame.text()
     .lines()[0]
-    .contains("Turn {@history.size - 1} · Par {@app.crossing.basin().par}")
+    .contains("Turn {@history.size - 1} · Par {@window.app.crossing.basin().par}")
   cells = read_cells(frame)
   @expect_picture(cells)
   @expect_cards(cells)
-  @expect_news(cells[22], refusal)
+  @expect_news(cells[news_row], refusal)
 }
 
 fn read_cells(frame: Frame) -> Cells {
@@ -91,8 +89,9 @@ fn way_to(offset: Spot) -> Way {
   ways.first_where(way => way.step == (offset.0.sign(), offset.1.sign())) else panic("it's a heart")
 }
 
-fn Player.dye(self, name: Char) -> Tint {
-  dry = @app.crossing.attempt.turns.first()?.before.dry else @app.crossing.attempt.pond.dry
+fn Pair.dye(self, name: Char) -> Tint {
+  dry = @window.app.crossing.attempt.turns.first()?.before.dry
+    else @window.app.crossing.attempt.pond.dry
   palette.paper(
     dry.first_where(flower => flower.bud.name == name)?.bud.value else panic("{name} isn't here")
   )
@@ -106,7 +105,7 @@ fn previews(game: Game) -> List<Sketch> {
   })
 }
 
-fn Player.expect_picture(self, cells: Cells) {
+fn Pair.expect_picture(self, cells: Cells) {
   labels = @labels()
   for spot, _ in @game().map {
     expect (spot, read_middle(cells, spot)) == (spot, @middle_of(spot))
@@ -137,14 +136,14 @@ fn read_label(cells: Cells, spot: Spot, way: Way) -> Label? {
   Label { turns: "{number.char}", style: number.style }
 }
 
-fn Player.has_fold(self, heart: Spot, way: Way) -> Bool {
+fn Pair.has_fold(self, heart: Spot, way: Way) -> Bool {
   (@game().dry + @game().model.sketches).any(
     sketch => sketch.heart == heart and sketch.folds.any(fold => way_to(fold.0) == way)
   )
 }
 
 // Paper has its own flower's dye, even under the beetle, and fades in its last three turns.
-fn Player.expect_dye(self, cells: Cells, spot: Spot) {
+fn Pair.expect_dye(self, cells: Cells, spot: Spot) {
   owner = @game().flower_on(spot) else return
   tint = @dye(owner.name).mixed_with(palette.water, [0, 50, 35, 20].get(owner.life) else 0)
   has_beetle = spot == @game().model.rider
@@ -158,7 +157,7 @@ data Label { turns: Text, style: Style }
 
 // Gives the label for each square and way. Where two flowers share one, it's a soaking crease's,
 // or else the younger flower's.
-fn Player.labels(self) -> Map<(Spot, Spot), Label> {
+fn Pair.labels(self) -> Map<(Spot, Spot), Label> {
   game = @game()
   var labels = Map<(Spot, Spot), Label>(), soaking = Set<(Spot, Spot)>()
   for sketch in previews(game) + game.model.sketches {
@@ -179,7 +178,7 @@ fn Player.labels(self) -> Map<(Spot, Spot), Label> {
 }
 
 // Returns what belongs in the very middle of a square's tile, which no label covers.
-fn Player.middle_of(self, spot: Spot) -> Char {
+fn Pair.middle_of(self, spot: Spot) -> Char {
   game = @game()
   if spot == game.model.rider { return '┃' }
   for sketch in game.dry + game.model.sketches + previews(game) {
@@ -206,7 +205,7 @@ fn Player.middle_of(self, spot: Spot) -> Char {
 
 fn text_of(cells: [Cell]) -> Text { cells.map(cell => "{cell.char}").join("").trim() }
 
-fn Player.expect_cards(self, cells: Cells) {
+fn Pair.expect_cards(self, cells: Cells) {
   for index, written in @history[0].dry {
     afloat = @game().model.sketches.first_where(sketch => sketch.name == written.name)
     (state, folded) = if @game().dry.has(written) {
@@ -238,7 +237,7 @@ fn warnings(game: Game) -> List<Text> {
   if underfoot.life <= 3 { ["{underfoot.name} sinks in {underfoot.life} turns."] } else { [] }
 }
 
-fn Player.expect_news(self, line: [Cell], refusal: Text?) {
+fn Pair.expect_news(self, line: [Cell], refusal: Text?) {
   game = @game()
   if game.is_across() or game.is_dunked() {
     expect text_of(line).starts_with(
@@ -280,23 +279,23 @@ test "the screen shows what the model does, all the way across and back by undo"
   set_time_limit(120s)
   basin = each(0..basins.all.size)
   route = route_across(basin)
-  var player = Player(basin)
-  player.press("")
-  for letter in route { player.play(letter) }
-  expect player.game().is_across()
-  for _ in route { player.undo() }
+  var pair = Pair(basin)
+  pair.press_and_compare("")
+  for letter in route { pair.play(letter) }
+  expect pair.game().is_across()
+  for _ in route { pair.undo() }
 }
 
 // The route gets flowers afloat and the beetle onto them, which random keys would seldom do.
 test "the screen shows what the model does when the player strays at any point of the route" {
   set_time_limit(120s)
   basin = each(0..basins.all.size)
-  var player = Player(basin), rng = random.new(u64(basin))
+  var pair = Pair(basin), rng = random.new(u64(basin))
   for letter in route_across(basin) {
-    turns = player.history.size
-    for _ in 0..8 { player.play(player.game().restless_move(edit rng)) }
-    while player.history.size > turns { player.undo() }
-    player.play(letter)
+    turns = pair.history.size
+    for _ in 0..8 { pair.play(pair.game().restless_move(edit rng)) }
+    while pair.history.size > turns { pair.undo() }
+    pair.play(letter)
   }
 }
 
@@ -344,13 +343,13 @@ fn each_turn(edit app: App, game: Game, edit seen: Set<Pond>, check: fn(App, Gam
 
 test "on every turn that a player can play, the news gives each shove, sinking and warning" {
   set_time_limit(120s)
-  var player = Player(each(0..basins.all.size)), seen = Set<Pond>(), heard = Set<List<Text>>()
-  each_turn(edit player.app, player.history[0], edit seen, (app, game) => {
+  var pair = Pair(each(0..basins.all.size)), seen = Set<Pond>(), heard = Set<List<Text>>()
+  each_turn(edit pair.window.app, pair.history[0], edit seen, (app, game) => {
     // Most turns have the same to tell as an earlier one, and drawing them all would be slow.
     if not heard.add(warnings(game) + game.model.news) { return }
     vital = game.model.news.filter(told => told.contains("shoves") or told.contains("sinks"))
     for (columns, room) in [(80, 78), (81, 79), (120, 78)] {
-      line = news_line(app, columns)
+      line = Window.showing(app, (columns, 24)).news()
       for sentence in warnings(game) + vital { expect line.contains(sentence) }
       expect line == news_that_fits(game, room)
     }
@@ -359,12 +358,12 @@ test "on every turn that a player can play, the news gives each shove, sinking a
 
 test "on every turn in a busy basin, the news gives each sinking and warning" {
   set_time_limit(120s)
-  Fs.write_file("{window.folder}/Busy.txt", samples.busy)
+  Fs.write_file("{folder}/Busy.txt", samples.busy)
   var app = App.new(), seen = Set<Pond>(), heard = Set<List<Text>>(), shortened = 0
   app.pick_own("Busy")
   each_turn(edit app, Game(samples.busy.trim_end()), edit seen, (played, game) => {
     if not heard.add(warnings(game) + game.model.news) { return }
-    line = news_line(played, 80)
+    line = Window.showing(played).news()
     expect line == news_that_fits(game, 78)
     for sentence in warnings(game) + game.model.news.filter(told => told.contains("sinks")) {
       expect line.contains(sentence)
@@ -377,10 +376,4 @@ test "on every turn in a busy basin, the news gives each sinking and warning" {
 
   // The turns have to reach the hard case.
   expect shortened >= 3
-}
-
-fn news_line(take app: App, columns: Int) -> Text {
-  var session = ui.Session.new((columns, 24))
-  frame = session.render((edit provider) => with ui.View = edit provider { view.show(edit app) })
-  frame.text().lines()[22].trim()
 }

@@ -8,7 +8,7 @@ import server/scenarios {
 }
 import ./bests { Bests }
 import ./main
-import ./player
+import ./window
 import ./samples { scored }
 
 fn at_home(story: fn()) {
@@ -45,7 +45,7 @@ test "a best outlives the sitting, however that ends" with scenarios {
   ending = each("q", "\x03", "hangup", "kill")
   at_home(() => {
     first = open_on("1. First Fold")
-    expect screen_of(first).lines()[22].is_blank()
+    expect window.news_on(screen_of(first)) == ""
     press(first, "dd rdd  ddddddd", "Across in 11 turns! That can't be beaten.")
     match ending {
       "hangup" => first.signal(:hup)
@@ -258,7 +258,7 @@ fn after_escape(first: Str, gap: Duration, next: Str) -> (Text, Int?) {
 
 fn expect_two_keys(first: Str, gap: Duration, next: Str) {
   at_home(() => {
-    main_host().edit_disk(disk => disk.write_file("{player.folder}/Mine.txt", "rubbish"))
+    main_host().edit_disk(disk => disk.write_file("{window.folder}/Mine.txt", "rubbish"))
     expect after_escape(first, gap, next) == after_escape(first, 2s, next)
   })
 }

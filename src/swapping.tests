@@ -1,7 +1,7 @@
 // Copies files into the folder of basins, and plays them from the list.
 import system { FakeDisk, FakeEnv }
 import ./basins
-import ./player { Window, escape, folder }
+import ./window { Window, escape, folder }
 import ./samples { busy, one_step, side_step, walled_in }
 
 with Env = FakeEnv { vars: Map.of_pairs([("HOME", "/home/ada")]) },

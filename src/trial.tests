@@ -1,7 +1,7 @@
 // Tries basins from the workshop, by its keys.
 import system { FakeDisk, FakeEnv }
 import ./basins
-import ./player { Window, escape, folder }
+import ./window { Window, escape, folder }
 import ./samples
 
 with Env = FakeEnv { vars: Map.of_pairs([("HOME", "/home/ada")]) },

@@ -1,26 +1,25 @@
 import system { FakeDisk, FakeEnv }
-import extra/tui { Frame }
 import ./bests
 import ./grid { Square }
 import ./samples { scored }
 import ./solver
 import ./basins
+import ./window { Window, escape, news_on }
 
 // The bests are saved on a disk in memory.
 with Env = FakeEnv { vars: Map.of_pairs([("HOME", "/home/ada")]) },
   Fs, Disk, FileInfo, FileControl = FakeDisk.new()
 
-type Game { app: App = App.new(), session: ui.Session = ui.Session.new((80, 24)) }
-
-fn Game.press(edit self, keys: Str) -> ignorable Frame {
-  @session.send_keys(keys)
-  @session.render((edit provider) => with ui.View = edit provider { show(edit @app) })
+// These ignore the saved bests, so that one run of keys doesn't change how the next begins.
+fn app_after(keys: Str) -> App {
+  var window = Window.showing(App.new())
+  window.press(keys)
+  window.app
 }
 
-fn app_after(keys: Str) -> App {
-  var game = Game {}
-  game.press(keys)
-  game.app
+fn screen_after(keys: Str) -> Text {
+  var window = Window.showing(App.new())
+  window.press(keys)
 }
 
 test "the arrows walk, and so do w, a, s and d" {
@@ -42,11 +41,6 @@ test "Space waits, u and Backspace undo, and r restarts" {
   expect app_after(each("dd u", "dd \x7f")) == app_after("dd")
   expect app_after("dd r").crossing.attempt == App.new().crossing.attempt
     and screen_after("dd r") == screen_after("")
-}
-
-fn screen_after(keys: Str) -> Text {
-  var game = Game {}
-  game.press(keys).text()
 }
 
 test "a card follows its flower from dry to sunk" {
@@ -75,11 +69,8 @@ test "the line under the basin says what happened" {
     ("dd  ddddddd", "Across in 11 turns! That can't be beaten. Press Enter for the next basin."),
     ("  dd  ddddddd", "Across in 13 turns! It can be done in 11. Press Enter for the next basin."),
   )
-  expect screen_after(keys).lines()[22].trim() == expected
+  expect news_on(screen_after(keys)) == expected
 }
-
-// Returns the keys that pick a basin from the list, when the game is on the first.
-fn pick(number: Int) -> Text { "b" + "\x1b[B".repeat(number - 1) + "\r" }
 
 test "a busy turn's news leaves out a wait, and not the sinking" {
   (basin, keys, expected) = each(
@@ -90,18 +81,21 @@ test "a busy turn's news leaves out a wait, and not the sinking" {
     ),
     (8, "d dddsd w", "B shoves C north. A waits for room to the east. A sinks."),
   )
-  expect screen_after(pick(basin) + keys).lines()[22].trim() == expected
+  var window = Window()
+  window.pick(basin)
+  window.press(keys)
+  expect window.news() == expected
 }
 
 test "a window that's too small says so, and no move is made unseen" {
-  var game = Game { session: ui.Session.new(each((79, 24), (80, 23))) }
-  expect game.press("dd").text().contains("Enlarge") and game.app == App.new()
-  game.session.resize((120, 40))
-  expect game.press("").text().contains("First Fold")
-  game.session.resize((1, 1))
-  game.press("")
-  game.press("q")
-  expect game.session.has_quit()
+  var window = Window.showing(App.new(), each((79, 24), (80, 23)))
+  expect window.press("dd").contains("Enlarge") and window.app == App.new()
+  window.session.resize((120, 40))
+  expect window.press("").contains("First Fold")
+  window.session.resize((1, 1))
+  window.press("")
+  window.press("q")
+  expect window.session.has_quit()
 }
 
 test "Enter goes on only from a basin that's been crossed" {
@@ -111,16 +105,16 @@ test "Enter goes on only from a basin that's been crossed" {
 
 test "any basin can be picked from the list, and fits on the screen" {
   index = each(0..basins.all.size)
-  screen = screen_after("b" + "\x1b[B".repeat(index) + "\r")
+  var window = Window()
+  screen = window.pick(index + 1)
   expect screen.contains("{index + 1}. {basins.all[index].title}") and not screen.contains("…")
 }
 
 test "the beetle stays put while the list is open, and Esc goes back to it" {
-  var game = Game {}
-  game.press("ddbd u")
-  game.session.send_event(:key(:escape, :plain))
-  game.press("")
-  expect game.app == app_after("dd")
+  var window = Window()
+  window.press("ddbd u")
+  window.press(escape)
+  expect window.app == app_after("dd")
 }
 
 test "the list keeps the best crossing" {
@@ -135,12 +129,11 @@ test "a dunking is no score" {
 }
 
 test "each basin in the list has its own par and score, and only par earns a star" {
-  var game = Game {}
-  game.press("  dd  ddddddd\r")
-  route = solver.shortest_route(game.app.crossing.attempt.pond) else panic("it can't be crossed")
-  for move in route { game.app.play(move) }
-  rows = game.press("b")
-    .text()
+  var window = Window()
+  window.press("  dd  ddddddd\r")
+  route = solver.shortest_route(window.app.crossing.attempt.pond) else panic("it can't be crossed")
+  for move in route { window.app.play(move) }
+  rows = window.press("b")
     .lines()
     .filter_map(
       row => row.split_text("│")
@@ -165,35 +158,35 @@ test "a later basin is the one that's restarted, and that the list starts at" {
 }
 
 // Presses u this many times, and returns the turn that's shown after each.
-fn Game.undo_times(edit self, count: Size) -> List<Int> {
+fn Window.undo_times(edit self, count: Size) -> List<Int> {
   List.filled_by(count, _ => {
-    heading = @press("u").text().lines()[0].words().list()
+    heading = @press("u").lines()[0].words().list()
     heading[heading.size - 4].to_int() else panic("the turn isn't shown")
   })
 }
 
 test "undo brings back a restarted crossing, and a restart at turn 0 adds nothing to undo" {
-  var game = Game {}
-  expect game.press("dd  r").text().contains("Turn 0 ·")
-  screen = game.press("ru").text()
+  var window = Window()
+  expect window.press("dd  r").contains("Turn 0 ·")
+  screen = window.press("ru")
   expect screen.contains("Turn 4 ·") and screen.contains("A  thin  sinks in 6")
-  expect screen.lines()[22].trim() == "A opens north."
-  expect game.undo_times(5) == [3, 2, 1, 0, 0] and game.app == App.new()
+  expect news_on(screen) == "A opens north."
+  expect window.undo_times(5) == [3, 2, 1, 0, 0] and window.app == App.new()
 }
 
 test "moves and restarts are undone in turn, the latest first" {
-  var game = Game {}
-  game.press("dd rdr  ")
-  expect game.undo_times(6) == [1, 0, 1, 0, 3, 2]
+  var window = Window()
+  window.press("dd rdr  ")
+  expect window.undo_times(6) == [1, 0, 1, 0, 3, 2]
 }
 
 test "picking the current basin can be undone, but going to another forgets the restarts" {
-  var game = Game {}
-  expect game.press("dd b\r").text().contains("Turn 0 ·") and game.undo_times(1) == [3]
-  game.press(each("", "r") + "b\x1b[B\r")
-  expect game.undo_times(1) == [0] and game.app.crossing.current == :built_in(1)
-  game.press("b\x1b[A\r")
-  expect game.undo_times(1) == [0] and game.app == App.new()
+  var window = Window()
+  expect window.press("dd b\r").contains("Turn 0 ·") and window.undo_times(1) == [3]
+  window.press(each("", "r") + "b\x1b[B\r")
+  expect window.undo_times(1) == [0] and window.app.crossing.current == :built_in(1)
+  window.press("b\x1b[A\r")
+  expect window.undo_times(1) == [0] and window.app == App.new()
 }
 
 test "a crossing that had ended comes back as it stood" {
@@ -210,48 +203,48 @@ test "undo always goes back to the screen before the last key that changed the t
   choices: List<u8>,
 ) {
   set_time_limit(120s)
-  var game = Game {}, screens: List<Text> = [screen_after("")]
+  var window = Window(), screens: List<Text> = [screen_after("")]
   for choice in choices {
     key = ["d", "d", "a", " ", "r", "b\r", "u", "u"][Int(choice) % 8]
-    turns = game.app.crossing.attempt.turns.size
-    screen = game.press(key).text()
+    turns = window.app.crossing.attempt.turns.size
+    screen = window.press(key)
     if key == "u" {
       if screens.size > 1 { _ = screens.pop() }
       expect screens.last() == screen
-    } else if game.app.crossing.attempt.turns.size != turns {
+    } else if window.app.crossing.attempt.turns.size != turns {
       screens.push(screen)
     }
   }
 }
 
 test "? shows all of the rules, and q still quits" {
-  var game = Game {}
-  screen = game.press("?").text()
+  var window = Window()
+  screen = window.press("?")
   expect screen.contains("Walk the beetle") and screen.contains("and thick paper after 20.")
   expect screen.contains("Thin paper sinks after 9 wet turns")
-  game.press("q")
-  expect game.session.has_quit()
+  window.press("q")
+  expect window.session.has_quit()
 }
 
 test "a player who follows the hints crosses every basin in its par" {
   set_time_limit(120s)
   keys = [("north", "w"), ("east", "d"), ("south", "s"), ("west", "a"), ("wait", " ")]
-  var game = Game {}
+  var window = Window()
   for basin in basins.all {
     for _ in 0..basin.par {
-      advice = game.press("h").text().lines()[22]
+      advice = news_on(window.press("h"))
       (_, key) =
         keys.first_where(((word, _)) => advice.contains(word)) else panic("there's no hint")
-      game.press(key)
+      window.press(key)
     }
 
-    screen = game.press("").text()
+    screen = window.press("")
     expect screen.contains("Across in {basin.par} turns! That can't be beaten.")
     expect screen.contains("Press Enter for your scores.") == (basins.all.last() == basin)
-    game.press("\r")
+    window.press("\r")
   }
 
-  expect game.press("").text().contains("15 of 15 crossed")
+  expect window.press("").contains("15 of 15 crossed")
 }
 
 test "whatever keys are pressed, the beetle is somewhere it could be" (
@@ -260,13 +253,13 @@ test "whatever keys are pressed, the beetle is somewhere it could be" (
 ) {
   set_time_limit(120s)
   keys = "wwaassdddddd   urhb?\r\r\x1b"
-  var game = Game {}
-  game.app.start_basin(Int(basin) % basins.all.size)
+  var window = Window()
+  window.app.start_basin(Int(basin) % basins.all.size)
   for choice in choices {
     at = Int(choice) % keys.size
-    game.press(keys[at..at + 1])
-    game.session.advance(1s)
-    pond = game.app.crossing.attempt.pond
+    window.press(keys[at..at + 1])
+    window.session.advance(1s)
+    pond = window.app.crossing.attempt.pond
     expect pond.water.terrain.at(pond.beetle) is not :reeds | :rim
     expect pond.dry.all(flower => flower.saucer != pond.beetle)
   }
@@ -278,33 +271,33 @@ test "a sitting opens on the first basin that has no best, or on the first if th
     if not lacking.has(index) { _ = bests.save(scored([(index, basin.par)])) }
   }
 
-  var game = Game { app: App.resume() }
-  expect game.app.crossing.current == :built_in(opened)
-    and game.app.crossing.attempt.pond == basins.all[opened].start()
-  expect game.press("u").text().lines()[22].is_blank() and game.app == App.resume()
+  var window = Window()
+  expect window.app.crossing.current == :built_in(opened)
+    and window.app.crossing.attempt.pond == basins.all[opened].start()
+  expect news_on(window.press("u")) == "" and window.app == App.resume()
 }
 
 test "only a new best touches the disk" {
-  var game = Game {}
-  game.press("dd  ddd   rdd  dddddd")
+  var window = Window()
+  window.press("dd  ddd   rdd  dddddd")
   expect Fs.changes_tried == 0
-  game.press("d")
+  window.press("d")
   expect bests.load() == scored([(0, 11)])
   changes = Fs.changes_tried
-  game.press("dudr  dd  dddddddru")
-  expect Fs.changes_tried == changes and game.app.best == bests.load()
+  window.press("dudr  dd  dddddddru")
+  expect Fs.changes_tried == changes and window.app.best == bests.load()
 }
 
 test "a best that can't be saved is kept for the sitting, and saved with the next crossing" {
   warning = "Across in 11 turns! Your best wasn't saved. Press Enter for the next basin."
-  var game = Game {}
+  var window = Window()
   Fs.free_bytes = 0
-  expect game.press("dd  ddddddd").text().lines()[22].trim() == warning
+  expect news_on(window.press("dd  ddddddd")) == warning
 
   // A key that's held down a moment too long doesn't wipe the warning away.
-  expect game.press("dd").text().lines()[22].trim() == warning
-  expect game.press("b").text().contains("best 11 ★") and bests.load() == scored([])
+  expect news_on(window.press("dd")) == warning
+  expect window.press("b").contains("best 11 ★") and bests.load() == scored([])
   Fs.free_bytes = 1_000_000
-  expect game.press("\r  dd  ddddddd").text().contains("Across in 13 turns! It can be done in 11.")
+  expect window.press("\r  dd  ddddddd").contains("Across in 13 turns! It can be done in 11.")
   expect bests.load() == scored([(0, 11)])
 }

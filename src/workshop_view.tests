@@ -1,7 +1,7 @@
 // Works in the workshop by its keys.
 import system { FakeDisk, FakeEnv }
 import ./basins
-import ./player { Window, beside_picture, escape }
+import ./window { Window, beside_picture, escape }
 
 with Env = FakeEnv { vars: Map.of_pairs([("HOME", "/home/ada")]) },
   Fs, Disk, FileInfo, FileControl = FakeDisk.new()
