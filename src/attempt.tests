@@ -1,7 +1,6 @@
 import ./moves
 import ./plan
-
-const bridge = "@A...>\n\nA thin W2 E2"
+import ./samples { bridge }
 
 test "undo goes back through every turn, even from a dunking" {
   letters = "E.EEE...."

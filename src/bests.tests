@@ -1,21 +1,22 @@
 import settings
 import sim
-import system { FakeDisk, FakeEnv }
+import system { FakeDisk }
 import tasks
+import ./places { bests_file, home_env }
 import ./samples { one_step, scored, side_step }
 
-with Env = FakeEnv { vars: Map.of_pairs([("HOME", "/home/ada")]) },
-  Fs, Disk, FileInfo, FileControl = FakeDisk.new()
-
-const file = "/home/ada/.local/share/paper-lily/bests.json"
+with Env = home_env(), Fs, Disk, FileInfo, FileControl = FakeDisk.new()
 
 test "with nothing saved there are no bests, and looking makes no folder" {
   expect load() == scored([]) and Fs.changes_tried == 0
 }
 
 test "the bests are under XDG_DATA_HOME, or under the home folder if that's unset or empty" {
-  (data_home, path) =
-    each<(Text?, Text)>((none, file), (some(""), file), (some("/d"), "/d/paper-lily/bests.json"))
+  (data_home, path) = each<(Text?, Text)>(
+    (none, bests_file),
+    (some(""), bests_file),
+    (some("/d"), "/d/paper-lily/bests.json"),
+  )
   if data_home is some(value) { Env.vars["XDG_DATA_HOME"] = value }
   _ = save(scored([(0, 11)]))
   expect Fs.files.keys() == [path] and load() == scored([(0, 11)])
@@ -28,8 +29,16 @@ test "with no home at all, nothing is read or written" {
   expect Fs.changes_tried == 0
 }
 
-test "a file that today's game wrote can be read" {
-  Fs.write_file(file, `{"turns_by_basin":[[0,13],[14,25]]}`)
+test "the file has the fifteen's bests by index, and those in players' basins by plan" {
+  contents = `{"turns_by_basin":[[0,13]],"turns_by_plan":{"@>\n":2}}`
+  var ours = scored([(0, 13)])
+  ours.record(:plan("@>\n"), 2)
+  _ = save(ours)
+  expect Fs.files.get(bests_file) == contents.bytes and load() == ours
+}
+
+test "a file from before the workshop, which has no plans in it, can be read" {
+  Fs.write_file(bests_file, `{"turns_by_basin":[[0,13],[14,25]]}`)
   expect load() == scored([(0, 13), (14, 25)])
 }
 
@@ -48,7 +57,7 @@ test "each basin keeps the fewest turns that were ever saved for it" (saves: Lis
 }
 
 test "each plan keeps its own fewest turns, beside the bests that an earlier game saved" {
-  Fs.write_file(file, `{"turns_by_basin":[[0,13]]}`)
+  Fs.write_file(bests_file, `{"turns_by_basin":[[0,13]]}`)
   first_fold = basins.all[0].plan
   for (plan, turns) in [(side_step, 14), (first_fold, 11), (side_step, 12), (side_step, 13)] {
     var ours = Bests.new()
@@ -74,15 +83,15 @@ test "what can't be read is never written over" {
     `{"turns_by_basin":[],"turns_by_plan":{"@>":0}}`,
     `{"turns_by_basin":[[0,11]],"from_a_later_game":1}`,
   )
-  Fs.write_file(file, contents)
+  Fs.write_file(bests_file, contents)
   expect load() fails Unreadable {}
   expect save(scored([(1, 19)])) fails Unreadable {}
-  expect Fs.files.get(file) == contents.bytes
+  expect Fs.files.get(bests_file) == contents.bytes
 }
 
 test "a file that's denied isn't taken for a missing one" {
   _ = save(scored([(0, 11)]))
-  Fs.denied = [file]
+  Fs.denied = [bests_file]
   expect load() fails io.Error { reason: :denied, .. }
   expect save(scored([(1, 19)])) fails io.Error { reason: :denied, .. }
   Fs.denied = []
@@ -131,7 +140,7 @@ test "a save is finished even if its task has been canceled" {
 test "a save waits its turn, however slow another window's is" {
   _ = save(scored([(0, 13)]))
   _ = tasks.all(
-    () => io.update(file, _ => {
+    () => io.update(bests_file, _ => {
       _ = tasks.sleep(1m)
       copy `{"turns_by_basin":[[0,13],[7,11]]}`.bytes
     }),

@@ -1,9 +1,10 @@
 import ./basins
 import ./moves
 import ./plan
+import ./samples { bridge }
 
 fn hint_after(letters: Str, limit: Size = solver.max_positions) -> Hint? {
-  var attempt = Attempt.new(plan.parse("@A...>\n\nA thin W2 E2"))
+  var attempt = Attempt.new(plan.parse(bridge))
   for move in moves.parse(letters) { attempt.play(move) }
   for_attempt(attempt, limit)
 }

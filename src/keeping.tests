@@ -1,16 +1,16 @@
 // Keeps basins from the workshop, by its keys.
 import random
-import system { FakeDisk, FakeEnv }
+import system { FakeDisk }
 import tasks
 import ./basins
-import ./window { Window, escape, folder, own_rows_on }
-import ./samples { one_step, side_step }
+import ./places { basin_file, home_env }
+import ./samples { nearly_too_hard, one_step, side_step, wall_in_keys }
+import ./window { Window, escape, own_rows_on }
 
-with Env = FakeEnv { vars: Map.of_pairs([("HOME", "/home/ada")]) },
-  Fs, Disk, FileInfo, FileControl = FakeDisk.new()
+with Env = home_env(), Fs, Disk, FileInfo, FileControl = FakeDisk.new()
 
 fn file(title: Str) -> Text? {
-  Fs.files.get("{folder}/{title}.txt").map(bytes => bytes.utf8_lossy())
+  Fs.files.get(basin_file(title)).map(bytes => bytes.utf8_lossy())
 }
 
 fn cross_quick() -> Window {
@@ -62,14 +62,13 @@ test "a basin with no way across isn't kept, and the workshop stays as it was" {
 
 test "a basin that's too hard to tell isn't kept, even in place of one that was agreed" {
   set_time_limit(120s)
-  open = samples.walled_in.replace("....#@#....", "....#@#>...").replace("%>", "%%")
-  Fs.write_file("{folder}/Hard.txt", open)
+  Fs.write_file(basin_file("Hard"), nearly_too_hard)
   var window = Window()
   window.pick(16)
-  window.press("edddddsss>wwwaaa.\rHard\ry")
+  window.press(wall_in_keys + "\rHard\ry")
   expect window.news()
     == "It's too hard to tell whether this can be crossed. The basin wasn't kept."
-  expect Fs.changes_tried == 0 and file("Hard") == open
+  expect Fs.changes_tried == 0 and file("Hard") == nearly_too_hard
 }
 
 test "if saving fails, the game says so, and the basin can be kept later" {
@@ -101,7 +100,7 @@ test "a title may have the workshop's keys in it, or be one of the fifteen's" {
 
 test "only y replaces a basin, or even a file that isn't one" {
   contents = each(side_step, "rubbish")
-  Fs.write_file("{folder}/Mine.txt", contents)
+  Fs.write_file(basin_file("Mine"), contents)
   var window = Window()
   expect window.press("edd1\rMINE\r\r\r ").contains("Replace")
   expect window.press(each("n", escape)).contains("What's its title?")
@@ -132,7 +131,7 @@ test "a title waits unchanged while the window is too small" {
 test "a crossing outlives its file, and the list then opens at the first of the fifteen" {
   var window = Window()
   window.press("edd1\rMine\rdd")
-  _ = Fs.files.swap_remove("{folder}/Mine.txt")
+  _ = Fs.files.swap_remove(basin_file("Mine"))
   window.press(" ddddddd")
   expect window.news() == "Across in 10 turns! That can't be beaten. Press Enter for your scores."
   expect own_rows_on(window.press("\r")).is_empty()
@@ -141,7 +140,7 @@ test "a crossing outlives its file, and the list then opens at the first of the 
 }
 
 test "keeping the current basin again is a restart, and keeping another forgets the crossing" {
-  Fs.write_file("{folder}/Mine.txt", one_step)
+  Fs.write_file(basin_file("Mine"), one_step)
   var window = Window()
   window.pick(16)
   (keys, turn) = each(("\rMine\ry", 2), ("s#\rMine\ry", 0), ("\rOther\r", 0))
@@ -207,11 +206,11 @@ test "declining to replace a basin that has changed asks for another title" {
 
 test "one y is enough if the file has gone, or was damaged before the question" {
   var window = ask_about_mine()
-  _ = Fs.files.swap_remove("{folder}/Mine.txt")
+  _ = Fs.files.swap_remove(basin_file("Mine"))
   window.press("y")
   expect window.heading() == "Paper Lily Crossing · Mine Turn 0 · Par 10"
   kept = file("Mine")
-  Fs.write_file("{folder}/Mine.txt", "rubbish")
+  Fs.write_file(basin_file("Mine"), "rubbish")
   expect not window.press("e\rMine\ry").contains("Replace")
   expect file("Mine") == kept and kept is not none
 }
@@ -232,8 +231,8 @@ fn write_rival(edit rng: random.Rng) -> (Text, Text) {
   contents = rivals[rng.below(rivals.size)]
   title = if rng.below(4) == 0 { "MINE" } else { "Mine" }
   _ = tasks.sleep(1s)
-  Fs.files.retain((path, _) => path == "{folder}/{title}.txt")
-  Fs.write_file("{folder}/{title}.txt", contents)
+  Fs.files.retain((path, _) => path == basin_file(title))
+  Fs.write_file(basin_file(title), contents)
   (title, contents)
 }
 

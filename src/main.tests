@@ -1,9 +1,10 @@
 // These tests run the real main on a fake terminal. Time is simulated, so waiting takes no time.
 import sockets { FakeSignals }
-import system { FakeDisk, FakeEnv, FakeLog, FakeStdin, FakeStdout }
+import system { FakeDisk, FakeLog, FakeStdin, FakeStdout }
 import unix { FakeTerminal }
+import ./places { home_env }
 
-with Env = FakeEnv { vars: Map.of_pairs([("HOME", "/home/ada")]) },
+with Env = home_env(),
   Fs, Disk, FileInfo, FileControl = FakeDisk.new(),
   Log = FakeLog.new(),
   Signals = FakeSignals.new(),

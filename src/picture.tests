@@ -1,8 +1,7 @@
 import ./basins
 import ./moves
 import ./plan
-
-const bridge = "@A...>\n\nA thin W2 E2"
+import ./samples { bridge }
 
 // Returns the middle row of the picture after these moves, without its ripples.
 fn middle_row(basin: Str, letters: Str) -> Text {

@@ -1,6 +1,5 @@
 import ./moves { after }
-
-const bridge = "@A...>\n\nA thin W2 E2"
+import ./samples { bridge }
 
 test "the beetle tips a flower, waits for its petals and walks across" {
   tipped = after(bridge, "E")

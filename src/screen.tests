@@ -1,7 +1,7 @@
 // Plays each basin by its keys, and after every key reads the screen back and compares it with the
 // plain model.
 import random
-import system { FakeDisk, FakeEnv }
+import system { FakeDisk }
 import extra/tui { Frame, Style }
 import ./app { App }
 import ./attempt { Attempt }
@@ -9,15 +9,15 @@ import ./basins
 import ./moves
 import ./palette { Tint }
 import ./picture
+import ./places { basin_file, home_env }
 import ./plain { Game, Sketch, Spot }
 import ./pond { Pond }
 import ./samples
 import ./solver
-import ./window { Window, folder, news_row }
+import ./window { Window, news_row }
 
 // The bests are saved on a disk in memory.
-with Env = FakeEnv { vars: Map.of_pairs([("HOME", "/home/ada")]) },
-  Fs, Disk, FileInfo, FileControl = FakeDisk.new()
+with Env = home_env(), Fs, Disk, FileInfo, FileControl = FakeDisk.new()
 
 data Cell { char: Char, style: Style }
 type Cells = List<List<Cell>>
@@ -358,7 +358,7 @@ test "on every turn that a player can play, the news gives each shove, sinking a
 
 test "on every turn in a busy basin, the news gives each sinking and warning" {
   set_time_limit(120s)
-  Fs.write_file("{folder}/Busy.txt", samples.busy)
+  Fs.write_file(basin_file("Busy"), samples.busy)
   var app = App.new(), seen = Set<Pond>(), heard = Set<List<Text>>(), shortened = 0
   app.pick_own("Busy")
   each_turn(edit app, Game(samples.busy.trim_end()), edit seen, (played, game) => {

@@ -1,12 +1,10 @@
 import sim
-import system { FakeDisk, FakeEnv }
+import system { FakeDisk }
 import tasks
+import ./places { basin_file, basins_folder, home_env }
 import ./samples { one_step, side_step, walled_in }
 
-with Env = FakeEnv { vars: Map.of_pairs([("HOME", "/home/ada")]) },
-  Fs, Disk, FileInfo, FileControl = FakeDisk.new()
-
-const basins = "/home/ada/.local/share/paper-lily/basins"
+with Env = home_env(), Fs, Disk, FileInfo, FileControl = FakeDisk.new()
 
 fn shelved() -> List<(Text, Text?)> { list().map(listed => (listed.title, listed.plan)) }
 
@@ -26,24 +24,24 @@ test "with nothing kept there are no basins, and looking makes no folder" {
 
 test "a kept basin is a text file, and comes back as it was" {
   keep("Side Step", sheet.read(side_step), none)
-  expect Fs.files.keys() == ["{basins}/Side Step.txt"]
-  expect Fs.files.get("{basins}/Side Step.txt") == side_step.bytes
+  expect Fs.files.keys() == [basin_file("Side Step")]
+  expect Fs.files.get(basin_file("Side Step")) == side_step.bytes
   expect load("Side Step") == sheet.read(side_step)
 }
 
 test "the list is in the order of the titles, ignoring case, and leaves out other endings" {
   for name in ["b.txt", "C.txt", "a b.txt", "a.txt", "B.txt", "d.TXT", "e.txt.bak", "txt"] {
-    Fs.write_file("{basins}/{name}", side_step)
+    Fs.write_file("{basins_folder}/{name}", side_step)
   }
 
   expect list().map(listed => listed.title) == ["a", "a b", "B", "b", "C"]
 }
 
 test "a file that's wrong is listed with no plan, and doesn't hide the others" {
-  Fs.write_file("{basins}/a.txt", "rubbish")
-  Fs.write_file("{basins}/b.txt/inner.txt", side_step)
-  Fs.write_file("{basins}/c.txt", side_step + "\n".repeat(65_537 - side_step.size))
-  Fs.write_file("{basins}/d.txt", side_step + "\n".repeat(65_536 - side_step.size))
+  Fs.write_file(basin_file("a"), "rubbish")
+  Fs.write_file("{basins_folder}/b.txt/inner.txt", side_step)
+  Fs.write_file(basin_file("c"), side_step + "\n".repeat(65_537 - side_step.size))
+  Fs.write_file(basin_file("d"), side_step + "\n".repeat(65_536 - side_step.size))
   expect shelved() == [("a", none), ("b", none), ("c", none), ("d", side_step)]
 }
 
@@ -61,7 +59,7 @@ test "a basin is replaced only once that's agreed, and takes the new spelling" {
 }
 
 test "of two files with one title, only the one that was agreed is replaced" {
-  for name in ["QUICK", "quick"] { Fs.write_file("{basins}/{name}.txt", side_step) }
+  for name in ["QUICK", "quick"] { Fs.write_file(basin_file(name), side_step) }
   (upper, lower) = (version("QUICK", side_step), version("quick", side_step))
   expect namesake("Quick") == upper and namesake("quick") == lower
   expect keep("quick", sheet.read(one_step), upper) fails Taken { by: lower }

@@ -8,14 +8,13 @@ import server/scenarios {
 }
 import ./bests { Bests }
 import ./main
-import ./window
+import ./places { basin_file, bests_file, home_folder }
 import ./samples { scored }
+import ./window
 
 fn at_home(story: fn()) {
-  scenarios.run(main.main, autostart: false, settings: ["HOME=/home/ada"], story)
+  scenarios.run(main.main, autostart: false, settings: ["HOME={home_folder}"], story)
 }
-
-const bests_file = "/home/ada/.local/share/paper-lily/bests.json"
 
 fn screen_of(game: HostProcess) -> Text {
   var pane = tui.Pane.new(80, 24, 0)
@@ -211,9 +210,7 @@ test "of two windows that keep one title at once, one gets it and the other asks
       expect becomes_true(10s, () => games.any(game => screen_of(game).contains("Replace your")))
     })
 
-    kept = ["Mine", "mine"].map(
-      title => read_file("/home/ada/.local/share/paper-lily/basins/{title}.txt")
-    )
+    kept = ["Mine", "mine"].map(title => read_file(basin_file(title)))
     expect (kept[0] is not none) == screen_of(first).contains("Turn 0 · Par 11")
     expect (kept[1] is not none) == screen_of(second).contains("Turn 0 · Par 10")
   })
@@ -258,7 +255,7 @@ fn after_escape(first: Str, gap: Duration, next: Str) -> (Text, Int?) {
 
 fn expect_two_keys(first: Str, gap: Duration, next: Str) {
   at_home(() => {
-    main_host().edit_disk(disk => disk.write_file("{window.folder}/Mine.txt", "rubbish"))
+    main_host().edit_disk(disk => disk.write_file(basin_file("Mine"), "rubbish"))
     expect after_escape(first, gap, next) == after_escape(first, 2s, next)
   })
 }

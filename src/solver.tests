@@ -1,7 +1,6 @@
 import ./basins
 import ./moves
-
-const bridge = "@A...>\n\nA thin W2 E2"
+import ./samples { bridge }
 
 test "it finds the shortest route from any point in a crossing" {
   expect shortest_route(moves.after(bridge, "")) == moves.parse("E.EEEE")

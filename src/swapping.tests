@@ -1,13 +1,13 @@
 // Copies files into the folder of basins, and plays them from the list.
-import system { FakeDisk, FakeEnv }
+import system { FakeDisk }
 import ./basins
-import ./window { Window, escape, folder }
-import ./samples { busy, one_step, side_step, walled_in }
+import ./places { basin_file, basins_folder, home_env }
+import ./samples { busy, hard_after_a_slip, one_step, side_step, walled_in }
+import ./window { Window, escape }
 
-with Env = FakeEnv { vars: Map.of_pairs([("HOME", "/home/ada")]) },
-  Fs, Disk, FileInfo, FileControl = FakeDisk.new()
+with Env = home_env(), Fs, Disk, FileInfo, FileControl = FakeDisk.new()
 
-fn copy_in(title: Str, contents: [u8]) { Fs.write_file("{folder}/{title}.txt", contents) }
+fn copy_in(title: Str, contents: [u8]) { Fs.write_file(basin_file(title), contents) }
 
 test "a file that's copied in while the game is open can be picked and crossed" {
   var window = Window()
@@ -49,7 +49,7 @@ test "a file that's wrong is refused with its own reason, and the crossing goes 
   expect window.news() == "Side Step: {reason}"
   expect window.app.crossing.attempt == before.crossing.attempt
     and window.app.crossing.discarded == before.crossing.discarded
-  expect Fs.changes_tried == 0 and Fs.files.get("{folder}/Side Step.txt") == contents.bytes
+  expect Fs.changes_tried == 0 and Fs.files.get(basin_file("Side Step")) == contents.bytes
   expect window.press(" ddddddd").contains("Across in 11 turns!")
 }
 
@@ -89,7 +89,7 @@ test "a file is read again as it's picked, and a refusal shows even after a cros
   copy_in("Mine", side_step)
   var window = Window()
   window.press("dd  dddddddb\x1b[F")
-  _ = Fs.files.swap_remove("{folder}/Mine.txt")
+  _ = Fs.files.swap_remove(basin_file("Mine"))
   window.press("\r")
   expect window.news() == "Mine: Its file is gone."
 }
@@ -117,7 +117,7 @@ test "a refusal takes a hint's place, and stays until the crossing has something
 }
 
 test "the fifteen can still be picked if the folder of basins can't be read" {
-  Fs.write_file(folder, "not a folder")
+  Fs.write_file(basins_folder, "not a folder")
   var window = Window()
   expect window.press("b").contains("Couldn't read the folder of your basins.")
   expect window.press("\x1b[B\r").contains("2. Which Way?")
@@ -200,13 +200,9 @@ test "two windows keep each other's bests in players' basins" {
   expect first.own_rows() == ["One best 1", "Side best 12"]
 }
 
-// D would make a bridge to the leaf, and this player tips it the wrong way.
 test "a hint says when it's too hard to tell, and the crossing goes on" {
   set_time_limit(120s)
-  copy_in(
-    "Hard",
-    walled_in.replace("%%\n.........%>", "..\n...........").replace("C#D....", "C#D...>"),
-  )
+  copy_in("Hard", hard_after_a_slip)
   var window = Window()
   window.pick(16)
   window.press("dsh")

@@ -1,11 +1,11 @@
 // Tries basins from the workshop, by its keys.
-import system { FakeDisk, FakeEnv }
+import system { FakeDisk }
 import ./basins
-import ./window { Window, escape, folder }
-import ./samples
+import ./places { basin_file, bests_file, home_env }
+import ./samples { nearly_too_hard, wall_in_keys }
+import ./window { Window, escape }
 
-with Env = FakeEnv { vars: Map.of_pairs([("HOME", "/home/ada")]) },
-  Fs, Disk, FileInfo, FileControl = FakeDisk.new()
+with Env = home_env(), Fs, Disk, FileInfo, FileControl = FakeDisk.new()
 
 fn trial_at(turn: Int, par: Int) -> Text { "Paper Lily Crossing · Trial Turn {turn} · Par {par}" }
 
@@ -113,11 +113,10 @@ test "a basin with no way across can't be tried until it's mended" {
 
 test "a basin that's too hard to tell can't be tried, and holding t down searches only once" {
   set_time_limit(120s)
-  open = samples.walled_in.replace("....#@#....", "....#@#>...").replace("%>", "%%")
-  Fs.write_file("{folder}/Hard.txt", open)
+  Fs.write_file(basin_file("Hard"), nearly_too_hard)
   var window = Window()
   window.pick(16)
-  window.press("edddddsss>wwwaaa." + "t".repeat(1000))
+  window.press(wall_in_keys + "t".repeat(1000))
   expect window.news()
     == "It's too hard to tell whether this can be crossed. The basin can't be tried."
 }
@@ -128,7 +127,7 @@ test "a trial's screen is the kept basin's, key for key, even if that's titled T
   set_time_limit(120s)
   strokes = ["d", "ddd", "w", "a", "s", " ", "u", "\x7f", "r", "h", "?", "rdd ddddddd"]
   var tried = Window(), kept = Window()
-  Fs.write_file("{folder}/Trial.txt", basins.all[0].plan.replace("W2", "W1"))
+  Fs.write_file(basin_file("Trial"), basins.all[0].plan.replace("W2", "W1"))
   tried.press("edd1t")
   kept.pick(16)
   for choice in choices {
@@ -181,7 +180,7 @@ test "a trial neither saves nor mentions a best that's still unsaved" {
 
 test "the warning about unreadable bests waits behind a trial, until the crossing goes on" {
   warning = "Couldn't read the saved bests, so they're left as they are."
-  Fs.write_file("/home/ada/.local/share/paper-lily/bests.json", "rubbish")
+  Fs.write_file(bests_file, "rubbish")
   var window = Window()
   expect window.news() == warning
   window.press("et")
@@ -194,7 +193,7 @@ test "the warning about unreadable bests waits behind a trial, until the crossin
 }
 
 test "a trial doesn't give its par to the same basin in the list" {
-  Fs.write_file("{folder}/Quick.txt", basins.all[0].plan.replace("W2", "W1"))
+  Fs.write_file(basin_file("Quick"), basins.all[0].plan.replace("W2", "W1"))
   var window = Window()
   window.press("edd1teu")
   window.press(escape)

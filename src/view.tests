@@ -1,14 +1,14 @@
-import system { FakeDisk, FakeEnv }
+import system { FakeDisk }
+import ./basins
 import ./bests
 import ./grid { Square }
+import ./places { home_env }
 import ./samples { scored }
 import ./solver
-import ./basins
 import ./window { Window, escape, news_on }
 
 // The bests are saved on a disk in memory.
-with Env = FakeEnv { vars: Map.of_pairs([("HOME", "/home/ada")]) },
-  Fs, Disk, FileInfo, FileControl = FakeDisk.new()
+with Env = home_env(), Fs, Disk, FileInfo, FileControl = FakeDisk.new()
 
 // These ignore the saved bests, so that one run of keys doesn't change how the next begins.
 fn app_after(keys: Str) -> App {

@@ -4,7 +4,6 @@ import extra/tui { Frame }
 import ./app { App }
 import ./view
 
-pub const folder = "/home/ada/.local/share/paper-lily/basins"
 pub const escape = "\x1b"
 pub const news_row = 22
 

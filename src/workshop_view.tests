@@ -1,10 +1,10 @@
 // Works in the workshop by its keys.
-import system { FakeDisk, FakeEnv }
+import system { FakeDisk }
 import ./basins
+import ./places { home_env }
 import ./window { Window, beside_picture, escape }
 
-with Env = FakeEnv { vars: Map.of_pairs([("HOME", "/home/ada")]) },
-  Fs, Disk, FileInfo, FileControl = FakeDisk.new()
+with Env = home_env(), Fs, Disk, FileInfo, FileControl = FakeDisk.new()
 
 fn Window.made(self) -> Text {
   sheet.write(@app.workshop?.bench.made else panic("it's closed"))
