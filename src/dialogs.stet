@@ -85,7 +85,7 @@ fn basin_row(number: Str, title: Str, par: Int?, best: Size?) -> Text {
 }
 
 fn close_keys(edit app: App) {
-  if keyboard.is_pressed(:escape, help: "back") { app.dialog = none }
+  if keyboard.saw_escape(help: "back") { app.dialog = none }
   if ui.is_pressed(:char('q'), help: "quit") { workshop_view.quit(edit app) }
   ui.key_help()
 }

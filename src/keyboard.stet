@@ -7,18 +7,22 @@
 import screen_io { ScreenIo }
 import tasks
 import extra/term_ui as ui
-import extra/tui { Event, InputParser, Key }
+import extra/tui { Event, InputParser }
 
 const escape = "\x1b[27u"
 
 // These bytes become Escape and Backspace, both with Alt. A title ignores the first, and deletes a
-// word at the second. All else asks `is_pressed`, and so takes them as two plain keys.
+// word at the second. All else uses the functions below, and so takes them as two plain keys.
 const alt_backspace = "\x1b\x7f"
 const escape_and_backspace = "\x1b[27;3u\x1b[127;3u"
 
-// Returns true when Escape or Backspace is pressed, even as half of Alt-Backspace.
-pub fn is_pressed(key: Key, help: Str = "") -> Bool {
-  ui.is_pressed(key, help: help) or ui.is_pressed(key, mods: :alt)
+// Unlike `ui.is_pressed`, these two also see their key as half of Alt-Backspace.
+pub fn saw_escape(help: Str = "") -> Bool {
+  ui.is_pressed(:escape, help: help) or ui.is_pressed(:escape, mods: :alt)
+}
+
+pub fn saw_backspace() -> Bool {
+  ui.is_pressed(:backspace) or ui.is_pressed(:backspace, mods: :alt)
 }
 
 // What the terminal has sent, and term_ui hasn't been given yet.

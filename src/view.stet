@@ -58,13 +58,13 @@ fn handle_keys(edit app: App) {
   claim never uses files except [files.read, bests.save]
 
   if pressed_move() is some(move) { play(edit app, move) }
-  if ui.is_pressed(:char('u')) or keyboard.is_pressed(:backspace) { app.in_play().undo() }
+  if ui.is_pressed(:char('u')) or keyboard.saw_backspace() { app.in_play().undo() }
   if ui.is_pressed(:char('r')) { app.in_play().restart() }
   if ui.is_pressed(:char('h')) { app.in_play().ask_for_hint() }
   if ui.is_pressed(:char('?')) { app.dialog = :rules }
   if app.is_in_trial() {
     if ui.is_pressed(:enter) and app.in_play().is_across() { app.end_trial() }
-    if keyboard.is_pressed(:escape) or ui.is_pressed(:char('e')) { app.end_trial() }
+    if keyboard.saw_escape() or ui.is_pressed(:char('e')) { app.end_trial() }
   } else {
     if ui.is_pressed(:char('b')) { app.list_basins() }
     if ui.is_pressed(:char('e')) { app.open_workshop() }

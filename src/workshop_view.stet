@@ -104,10 +104,10 @@ pub fn handle_keys(edit app: App) {
   if ui.is_pressed(:char('x')) { workshop.apply(:refold(:remove_crease)) }
   if ui.is_pressed(:tab) { workshop.choose_next_crease() }
   if ui.is_pressed(:char('+')) { workshop.choose_new_crease() }
-  if ui.is_pressed(:char('u')) or keyboard.is_pressed(:backspace) { workshop.undo() }
+  if ui.is_pressed(:char('u')) or keyboard.saw_backspace() { workshop.undo() }
   if ui.is_pressed(:char('t')) { workshop.start_trial() }
   if ui.is_pressed(:enter) { workshop.question = :title("", false) }
-  if keyboard.is_pressed(:escape) {
+  if keyboard.saw_escape() {
     if workshop.has_edits() { workshop.question = :leave } else { app.workshop = none }
   }
 }
@@ -153,7 +153,7 @@ fn ask_for_title(edit app: App, take draft: Text, was_refused: Bool) {
     if is_entered and Title.of(draft) is some(title) { app.keep(title, none) }
     if was_refused { ui.text(reasons.for_trouble(:bad_title)) }
 
-    // Unlike `keyboard.is_pressed`, this leaves Alt-Backspace to delete a word.
+    // Unlike `keyboard.saw_escape`, this leaves Alt-Backspace to delete a word.
     if ui.is_pressed(:escape) { ask(edit app, none) }
     ui.label("enter keep  escape back")
   })
@@ -165,9 +165,7 @@ fn confirm(edit app: App, question: Str, if_not: Question? = none) -> Bool {
   ui.dialog("question", "Workshop", gap: 1, () => {
     ui.text(question)
     is_agreed = ui.is_pressed(:char('y'), help: "yes")
-    if ui.is_pressed(:char('n'), help: "no") or keyboard.is_pressed(:escape) {
-      ask(edit app, if_not)
-    }
+    if ui.is_pressed(:char('n'), help: "no") or keyboard.saw_escape() { ask(edit app, if_not) }
 
     if ui.is_pressed(:char('q')) { quit(edit app) }
     ui.key_help()
