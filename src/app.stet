@@ -8,9 +8,17 @@ import ./sheet
 import ./shelf { Listed, Taken, Title, Version }
 import ./workshop { Workshop }
 
-// `own` has the players' basins as they were when the list opened, or is none if their folder
-// couldn't be read. `selected` counts the fifteen first.
-pub type Dialog = basins(own: Frozen<List<Listed>>?, selected: Size) | rules
+pub type Dialog =
+  // `own` has the players' basins as they were when the list opened, or is none if their folder
+  // couldn't be read. `selected` counts the fifteen first.
+  | basins(own: Frozen<List<Listed>>?, selected: Size)
+  | rules
+  | quit
+  | leave_workshop
+  // `was_refused` says that Enter has been pressed on a draft that isn't a title.
+  | title(draft: Text, was_refused: Bool)
+  // `has_changed` says that the player agreed to replace another version than `existing`.
+  | replace(title: Title, existing: Version, has_changed: Bool)
 
 pub type App {
   pub readonly crossing: Crossing,
@@ -181,9 +189,18 @@ pub fn App.open_workshop(edit self) {
   @workshop = Workshop(made)
 }
 
+pub fn App.has_edits(self) -> Bool { @workshop is some(workshop) and not workshop.past.is_empty() }
+
+pub fn App.close_workshop(edit self) {
+  @workshop = none
+  @dialog = none
+}
+
 pub fn App.end_trial(edit self) {
   if edit @workshop is some(workshop) { workshop.trial = none }
 }
+
+pub fn App.ask_for_title(edit self) { @dialog = :title(draft: "", was_refused: false) }
 
 // Saves the workshop's basin and starts it, or else has the workshop say why not. `agreed` is what
 // the player has agreed to replace.
@@ -203,10 +220,10 @@ pub fn App.keep(edit self, title: Title, agreed: Version?) {
   }
 
   edit workshop = @workshop else return
-  workshop.question = none
+  @dialog = none
   rated = Rated.keep(title, workshop.bench.made, agreed) catch e {
     match e {
-      Taken(taken) => workshop.question = :replace(title, taken.by, agreed is not none)
+      Taken(taken) => @dialog = :replace(title, existing: taken.by, has_changed: agreed is not none)
       Trouble(trouble) => workshop.notice = :unplayable(trouble)
       else => workshop.notice = :not_saved
     }

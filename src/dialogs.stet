@@ -1,18 +1,11 @@
-// The boxes that open over the basin.
+// The dialogs that open over a crossing: the rules, and the list of basins.
 import extra/term_ui as ui
 import ./app { App }
 import ./basins
 import ./flower { Paper }
 import ./keyboard
+import ./quitting
 import ./shelf { Listed }
-import ./workshop_view
-
-pub fn show(edit app: App) {
-  match app.dialog else return {
-    :basins(own, selected) => choose_basin(edit app, own, selected)
-    :rules => show_rules(edit app)
-  }
-}
 
 const rules: List<Text> = [
   "Walk the beetle over stones and paper to the leaf ★. Each step or wait is one turn.",
@@ -24,7 +17,7 @@ const rules: List<Text> = [
   "Thin paper sinks after {Paper.thin.life} wet turns, and thick paper after {Paper.thick.life}.",
 ]
 
-fn show_rules(edit app: App) {
+pub fn read_rules(edit app: App) {
   ui.dialog("rules", "How to play", width: :fixed(70), gap: 1, () => {
     for rule in rules { ui.text(rule) }
     close_keys(edit app)
@@ -34,7 +27,7 @@ fn show_rules(edit app: App) {
 // A longer list scrolls.
 const max_list_rows = 19
 
-fn choose_basin(edit app: App, own: Frozen<List<Listed>>?, selected: Size) {
+pub fn choose_basin(edit app: App, own: Frozen<List<Listed>>?, selected: Size) {
   listed = own else Frozen.of(List<Listed>())
   built_in = basins.all.size
   count = built_in + listed.value.size
@@ -86,6 +79,6 @@ fn basin_row(number: Str, title: Str, par: Int?, best: Size?) -> Text {
 
 fn close_keys(edit app: App) {
   if keyboard.saw_escape(help: "back") { app.dialog = none }
-  if ui.is_pressed(:char('q'), help: "quit") { workshop_view.quit(edit app) }
+  quitting.handle_key(edit app, help: "quit")
   ui.key_help()
 }

@@ -1,17 +1,10 @@
-// A visit to the workshop: the design, the edits to take back, any trial, and what's being asked.
+// A visit to the workshop: the design, the edits to take back, and any trial.
 import ./bench { Bench, Edit, Refusal }
 import ./crossing { Crossing }
 import ./design { Design }
 import ./grid { Side }
 import ./rated { Rated, Trouble }
 import ./sheet
-import ./shelf { Title, Version }
-
-pub type Question =
-  | leave
-  | quit
-  | title(draft: Text, was_refused: Bool)
-  | replace(title: Title, existing: Version, has_changed: Bool)
 
 // The answer to the player's last key, if that was refused.
 pub type Notice = refused(Refusal) | unplayable(Trouble) | not_saved | not_tried(Trouble)
@@ -22,14 +15,11 @@ pub type Workshop {
   // every key.
   pub readonly past: List<Frozen<Bench>> = [],
   pub notice: Notice? = none,
-  pub question: Question? = none,
   // While the design is being tried, this is shown in the workshop's place.
   pub trial: Crossing? = none,
 }
 
 pub fn Workshop.new(take made: Design) -> Workshop { Workshop { bench: Bench(made) } }
-
-pub fn Workshop.has_edits(self) -> Bool { not @past.is_empty() }
 
 pub fn Workshop.apply(edit self, change: Edit) {
   // An edit either changes nothing, or leaves the bench as it was for undo to bring back.

@@ -12,8 +12,7 @@ import ./picture
 import ./plan
 import ./reasons
 import ./sheet
-import ./shelf { Title }
-import ./workshop { Notice, Question, Workshop }
+import ./workshop { Notice, Workshop }
 
 // All but the flower's are the symbols of a basin's file.
 table brush_key(brush: Brush) -> Char {
@@ -25,7 +24,8 @@ table brush_key(brush: Brush) -> Char {
   :flower => 'f'
 }
 
-pub fn show(workshop: Workshop) {
+pub fn show(app: App) {
+  workshop = app.workshop else return
   bench = workshop.bench
   pond = plan.parse(sheet.write(bench.made))
   layout.show_heading("Workshop", workshop.past.size.with_noun("edit", "edits"))
@@ -106,70 +106,8 @@ pub fn handle_keys(edit app: App) {
   if ui.is_pressed(:char('+')) { workshop.choose_new_crease() }
   if ui.is_pressed(:char('u')) or keyboard.saw_backspace() { workshop.undo() }
   if ui.is_pressed(:char('t')) { workshop.start_trial() }
-  if ui.is_pressed(:enter) { workshop.question = :title("", false) }
+  if ui.is_pressed(:enter) { app.ask_for_title() }
   if keyboard.saw_escape() {
-    if workshop.has_edits() { workshop.question = :leave } else { app.workshop = none }
+    if app.has_edits() { app.dialog = :leave_workshop } else { app.close_workshop() }
   }
-}
-
-// Quits, but asks first if that would lose edits.
-pub fn quit(edit app: App) {
-  if edit app.workshop is some(workshop) and workshop.has_edits() {
-    workshop.question = :quit
-    app.dialog = none  // The rules may be open over a trial.
-  } else {
-    ui.quit()
-  }
-}
-
-pub fn show_question(edit app: App) {
-  match app.workshop?.question else return {
-    :leave => if confirm(edit app, "Leave the workshop, and lose your edits?") {
-      app.workshop = none
-    }
-    :quit => if confirm(edit app, "Quit, and lose your edits?") { ui.quit() }
-    :title(draft, was_refused) => ask_for_title(edit app, draft, was_refused)
-    :replace(title, existing, has_changed) => {
-      question = if has_changed {
-        "“{existing.title}” has changed. Replace it?"
-      } else {
-        "Replace your basin “{existing.title}”?"
-      }
-
-      if confirm(edit app, question, if_not: :title("", false)) { app.keep(title, existing) }
-    }
-  }
-}
-
-fn ask(edit app: App, take question: Question?) {
-  if edit app.workshop is some(workshop) { workshop.question = question }
-}
-
-fn ask_for_title(edit app: App, take draft: Text, was_refused: Bool) {
-  ui.dialog("title", "Keep this basin", gap: 1, () => {
-    ui.label("What's its title?")
-    is_entered = ui.text_input("title", edit draft)
-    ask(edit app, :title(draft, was_refused or is_entered))
-    if is_entered and Title.of(draft) is some(title) { app.keep(title, none) }
-    if was_refused { ui.text(reasons.for_trouble(:bad_title)) }
-
-    // Unlike `keyboard.saw_escape`, this leaves Alt-Backspace to delete a word.
-    if ui.is_pressed(:escape) { ask(edit app, none) }
-    ui.label("enter keep  escape back")
-  })
-}
-
-// Returns true at a yes. Enter is no answer, since it may still be held down.
-fn confirm(edit app: App, question: Str, if_not: Question? = none) -> Bool {
-  var is_agreed = false
-  ui.dialog("question", "Workshop", gap: 1, () => {
-    ui.text(question)
-    is_agreed = ui.is_pressed(:char('y'), help: "yes")
-    if ui.is_pressed(:char('n'), help: "no") or keyboard.saw_escape() { ask(edit app, if_not) }
-
-    if ui.is_pressed(:char('q')) { quit(edit app) }
-    ui.key_help()
-  })
-
-  is_agreed
 }
