@@ -20,6 +20,10 @@ pub type Dialog =
   // `has_changed` says that the player agreed to replace another version than `existing`.
   | replace(title: Title, existing: Version, has_changed: Bool)
 
+// Trouble from outside the crossing. It's shown in place of the crossing's news, until there's more
+// of that. A trial neither shows it nor clears it.
+pub type Alert = unreadable_bests | not_picked(title: Text, Trouble)
+
 pub type App {
   pub readonly crossing: Crossing,
   pub readonly best: Bests = Bests.new(),
@@ -27,6 +31,7 @@ pub type App {
   saved: Bests = Bests.new(),
   // The pars of the players' basins that have been started in this sitting, by their plans.
   pub readonly pars: Map<Text, Int> = Map(),
+  pub readonly alert: Alert? = none,
   pub dialog: Dialog? = none,
   // While this is open, the crossing waits behind it.
   pub workshop: Workshop? = none,
@@ -38,7 +43,7 @@ pub fn App.new() -> App { App { crossing: Crossing(:built_in(0)) } }
 pub fn App.resume() -> App {
   var app = App.new()
   best = bests.load() catch _ {
-    app.crossing.notice = :unreadable_bests
+    app.alert = :unreadable_bests
     return app
   }
 
@@ -63,6 +68,7 @@ pub spec fn App.is_same_behind_trial(self, other: App) -> Bool {
     and ours.past == theirs.past
     and @crossing == other.crossing
     and @best == other.best
+    and @alert == other.alert
 }
 
 // Returns the crossing that the player's moves go to.
@@ -100,9 +106,31 @@ pub fn App.play(edit self, move: Move) -> ignorable Bool {
   }
 
   is_across = @in_play().play(move)
+  @clear_alert()
   if not is_across or @is_in_trial() { return false }
   @best.record(@course(), @crossing.attempt.turns.size)
   true
+}
+
+pub fn App.undo(edit self) {
+  @in_play().undo()
+  @clear_alert()
+}
+
+pub fn App.restart(edit self) {
+  @in_play().restart()
+  @clear_alert()
+}
+
+pub fn App.ask_for_hint(edit self) {
+  @in_play().ask_for_hint()
+
+  // There's no hint once the beetle is across.
+  if @in_play().reply is some(:hint(_)) { @clear_alert() }
+}
+
+fn App.clear_alert(edit self) {
+  if not @is_in_trial() { @alert = none }
 }
 
 pub fn App.has_unsaved_best(self) -> Bool { @best != @saved }
@@ -120,6 +148,7 @@ pub fn App.is_best_saved(self) -> Bool { @saved.get(@course()) == @best.get(@cou
 
 fn App.start(edit self, take choice: Choice) {
   @crossing.start(choice)
+  @alert = none
   @dialog = none
 }
 
@@ -135,20 +164,14 @@ fn App.start_own(edit self, take rated: Rated) {
   @start(:own(rated))
 }
 
-spec fn App.has_crossing_of(self, other: App) -> Bool {
-  @crossing.current == other.crossing.current
-    and @crossing.attempt == other.crossing.attempt
-    and @crossing.discarded == other.crossing.discarded
-}
-
 // Starts the player's basin that's listed under this title, or else says why it can't.
 pub fn App.pick_own(edit self, title: Str) {
   // Whatever the file holds, it costs no best, and a refusal leaves the crossing alone.
   claim @best == old @best
-  claim @crossing.notice is none or @has_crossing_of(old self)
+  claim @alert is none or @crossing == old @crossing
 
   rated = Rated.load(title) catch trouble {
-    @crossing.notice = :unplayable(title, trouble)
+    @alert = :not_picked(title, trouble)
     @dialog = none
     return
   }
@@ -208,7 +231,7 @@ pub fn App.keep(edit self, title: Title, agreed: Version?) {
   // Unless the basin is kept, the workshop and the crossing behind it stay as they were.
   claim @best == old @best
   claim if @workshop is some(now) {
-    @has_crossing_of(old self)
+    @crossing == old @crossing
       and old @workshop is some(was)
       and now.bench == was.bench
       and now.past == was.past

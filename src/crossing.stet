@@ -3,14 +3,10 @@ import ./attempt { Attempt }
 import ./basins { Basin }
 import ./hint { Hint }
 import ./pond { Move, Refusal }
-import ./rated { Rated, Trouble }
+import ./rated { Rated }
 
-// The answer to the player's last key, if that didn't change the pond, or trouble at the start.
-pub type Notice =
-  | refused(Refusal)
-  | hint(Hint)
-  | unreadable_bests
-  | unplayable(title: Text, Trouble)
+// The answer to the player's last key, if that didn't change the pond.
+pub type Reply = refused(Refusal) | hint(Hint)
 
 pub type Choice = built_in(index: Size) | own(Rated)
 
@@ -27,7 +23,7 @@ pub type Crossing {
   // The attempts that restarts have thrown away in this basin, oldest first. They're frozen since
   // the App is copied at every key.
   pub readonly discarded: List<Frozen<Attempt>> = [],
-  pub notice: Notice? = none,
+  pub readonly reply: Reply? = none,
 }
 
 pub fn Crossing.new(take current: Choice) -> Crossing {
@@ -55,9 +51,9 @@ pub fn Crossing.play(edit self, move: Move) -> ignorable Bool {
   claim @follows_move(old self, move)
   claim result == ((old @attempt.pond).allows(move) and @attempt.pond.outcome() is :crossed)
 
-  @notice = none
+  @reply = none
   @attempt.play(move) catch refusal {
-    @notice = :refused(refusal)
+    @reply = :refused(refusal)
     return false
   }
 
@@ -80,15 +76,15 @@ pub fn Crossing.undo(edit self) {
     @attempt = last.value
   }
 
-  @notice = none
+  @reply = none
 }
 
 pub fn Crossing.ask_for_hint(edit self) {
   claim @attempt == old @attempt and @discarded == old @discarded
 
   // A search can take a second, so a key that's held down mustn't repeat it.
-  if @notice is some(:hint(_)) { return }
-  if hint.for_attempt(@attempt) is some(found) { @notice = :hint(found) }
+  if @reply is some(:hint(_)) { return }
+  if hint.for_attempt(@attempt) is some(found) { @reply = :hint(found) }
 }
 
 // Starting the current basin is a restart, which can be undone.
@@ -111,7 +107,7 @@ pub fn Crossing.start(edit self, take choice: Choice) {
   }
 
   @current = choice
-  @notice = none
+  @reply = none
 }
 
 pub fn Crossing.restart(edit self) { @start(@current) }

@@ -56,9 +56,9 @@ pub fn handle_keys(edit app: App) {
   claim never uses files except [files.read, bests.save]
 
   if pressed_move() is some(move) { play(edit app, move) }
-  if ui.is_pressed(:char('u')) or keyboard.saw_backspace() { app.in_play().undo() }
-  if ui.is_pressed(:char('r')) { app.in_play().restart() }
-  if ui.is_pressed(:char('h')) { app.in_play().ask_for_hint() }
+  if ui.is_pressed(:char('u')) or keyboard.saw_backspace() { app.undo() }
+  if ui.is_pressed(:char('r')) { app.restart() }
+  if ui.is_pressed(:char('h')) { app.ask_for_hint() }
   if ui.is_pressed(:char('?')) { app.dialog = :rules }
   if app.is_in_trial() {
     if ui.is_pressed(:enter) and app.in_play().is_across() { app.end_trial() }

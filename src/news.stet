@@ -12,42 +12,20 @@ pub const best_not_saved = "Your best wasn't saved."
 
 // `columns` is the room that there is on the line.
 pub fn latest(app: App, columns: Size) -> News {
+  if app.alert is some(alert) and not app.is_in_trial() { return warn(reasons.for_alert(alert)) }
   crossing = app.in_play()
-  if crossing.notice is some(:hint(given)) { return News { text: advise(given) } }
-  if crossing.notice is some(:unreadable_bests) {
-    return News {
-      text: "Couldn't read the saved bests, so they're left as they are.",
-      mood: :warning,
-    }
+  danger = danger_underfoot(crossing.attempt.pond)
+  mood = if danger is none { Mood.calm } else { Mood.warning }
+  match (crossing.reply, crossing.attempt.pond.outcome()) {
+    (some(:hint(given)), _) => News { text: advise(given) }
+    (_, :crossed) => praise(app)
+    (_, :dunked) => warn("Splash! Press u to take that back, or r to start again.")
+    (some(:refused(refusal)), _) => News { text: after_warning(danger, [explain(refusal)]), mood }
+    (none, _) => News { text: report_turn(danger, crossing.attempt.events(), columns), mood }
   }
-
-  if crossing.notice is some(:unplayable(title, trouble)) {
-    reason = reasons.for_trouble(trouble)
-    return News {
-      text: if trouble is :bad_title { reason } else { "{title}: {reason}" },
-      mood: :warning,
-    }
-  }
-
-  pond = crossing.attempt.pond
-  match pond.outcome() {
-    :crossed => return praise(app)
-    :dunked => return News {
-      text: "Splash! Press u to take that back, or r to start again.",
-      mood: :warning,
-    }
-    :crossing => {}
-  }
-
-  danger = danger_underfoot(pond)
-  text = if crossing.notice is some(:refused(refusal)) {
-    after_warning(danger, [explain(refusal)])
-  } else {
-    report_turn(danger, crossing.attempt.events(), columns)
-  }
-
-  News { text, mood: if danger is none { :calm } else { :warning } }
 }
+
+fn warn(take text: Text) -> News { News { text, mood: :warning } }
 
 // Shoves come first. If the turn doesn't fit, it loses waits, openings and then shoves, from the
 // end.

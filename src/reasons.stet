@@ -1,11 +1,21 @@
 // Says why a player's basin or an edit is refused. Each reason fits on the line of news.
 import system { FsError }
+import ./app { Alert }
 import ./basins
 import ./bench { Refusal }
 import ./design { Flaw }
 import ./rated { Trouble }
 import ./sheet { Misprint }
 import ./shelf
+
+pub fn for_alert(alert: Alert) -> Text {
+  match alert {
+    :unreadable_bests => "Couldn't read the saved bests, so they're left as they are."
+    // A name that isn't a title may be of any length, and hold anything.
+    :not_picked(_, :bad_title) => for_trouble(:bad_title)
+    :not_picked(title, trouble) => "{title}: {for_trouble(trouble)}"
+  }
+}
 
 pub fn for_trouble(trouble: Trouble) -> Text {
   match trouble {

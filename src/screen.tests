@@ -337,7 +337,7 @@ fn each_turn(edit app: App, game: Game, edit seen: Set<Pond>, check: fn(App, Gam
     app.play(moves.parse("{Char(letter)}")[0])
     check(app, next)
     if seen.add(app.crossing.attempt.pond) { each_turn(edit app, next, edit seen, check) }
-    app.in_play().undo()
+    app.undo()
   }
 }
 
