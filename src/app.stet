@@ -247,8 +247,8 @@ pub fn App.keep(edit self, title: Title, agreed: Version?) {
   rated = Rated.keep(title, workshop.bench.made, agreed) catch e {
     match e {
       Taken(taken) => @dialog = :replace(title, existing: taken.by, has_changed: agreed is not none)
-      Trouble(trouble) => workshop.notice = :unplayable(trouble)
-      else => workshop.notice = :not_saved
+      Trouble(trouble) => workshop.setback = :not_kept(trouble)
+      else => workshop.setback = :save_failed
     }
 
     return

@@ -7,7 +7,7 @@ import ./grid { Side, Square }
 pub type Brush = water | stone | reeds | leaf | beetle | flower
 pub type Refolding = change_paper | set_side(Side) | set_turns(Int) | remove_crease
 pub type Edit = paint(Brush) | refold(Refolding)
-pub type Refusal = flaw(Flaw) | covers_beetle | covers_leaf | no_flower | no_crease
+pub type EditRefusal = flaw(Flaw) | covers_beetle | covers_leaf | no_flower | no_crease
 
 type Place = Int where 0 <= it < basins.width * basins.height
 
@@ -37,28 +37,28 @@ pub fn Bench.move_cursor(edit self, side: Side) {
 }
 
 pub fn Bench.choose_next_crease(edit self) {
-  folding = @flower() else fail Refusal.no_flower
+  folding = @flower() else fail EditRefusal.no_flower
   @crease = if @crease + 1 < folding.folds.size { @crease + 1 } else { 0 }
 }
 
 pub fn Bench.choose_new_crease(edit self) {
-  folding = @flower() else fail Refusal.no_flower
+  folding = @flower() else fail EditRefusal.no_flower
   @crease = folding.folds.size
 }
 
-pub fn Bench.edited(self, change: Edit) -> Bench fails Refusal {
+pub fn Bench.edited(self, change: Edit) -> Bench fails EditRefusal {
   var tiles = @made.tiles, crease = @crease
   match change {
     :paint(brush) => paint(edit tiles, @place, brush)
     :refold(refolding) => {
-      var folding = @flower() else fail Refusal.no_flower
+      var folding = @flower() else fail EditRefusal.no_flower
       refold(edit folding, crease, refolding)
       if refolding is :remove_crease and crease > 0 and crease == folding.folds.size { crease -= 1 }
       tiles[@place] = :flower(folding)
     }
   }
 
-  made = Design.of(tiles) catch flaw { fail Refusal.flaw(flaw) }
+  made = Design.of(tiles) catch flaw { fail EditRefusal.flaw(flaw) }
   Bench { made, place: @place, crease: if made.tiles[@place] is :flower(_) { crease } else { 0 } }
 }
 
@@ -73,15 +73,15 @@ fn paint(edit tiles: List<Tile>, place: Place, brush: Brush) {
   }
 
   if tiles[place] == tile { return }
-  if tiles[place] is :beetle { fail Refusal.covers_beetle }
-  if tiles[place] is :leaf { fail Refusal.covers_leaf }
+  if tiles[place] is :beetle { fail EditRefusal.covers_beetle }
+  if tiles[place] is :leaf { fail EditRefusal.covers_leaf }
   if tile is :beetle | :leaf and tiles.find(tile) is some(left) { tiles[left] = :stone }
   tiles[place] = tile
 }
 
 fn new_flower(tiles: [Tile]) -> Folding {
   name = design.letters.first_where(letter => not tiles.any(tile => tile.is_flower(letter)))
-    else fail Refusal.flaw(:too_many_flowers)
+    else fail EditRefusal.flaw(:too_many_flowers)
   Folding { name, paper: :thin, folds: [Fold { side: :east, turns: Paper.thin.quickest }] }
 }
 
@@ -96,7 +96,7 @@ fn refold(edit folding: Folding, crease: Size, refolding: Refolding) {
       }
     }
     :set_side(side) if is_new => folding.folds.push(Fold { side, turns: folding.paper.quickest })
-    :set_turns(_) | :remove_crease if is_new => fail Refusal.no_crease
+    :set_turns(_) | :remove_crease if is_new => fail EditRefusal.no_crease
     :set_side(side) => folding.folds[crease].side = side
     :set_turns(turns) => folding.folds[crease].turns = turns
     :remove_crease => _ = folding.folds.remove(crease)

@@ -2,11 +2,11 @@
 import ./attempt { Attempt }
 import ./basins { Basin }
 import ./hint { Hint }
-import ./pond { Move, Refusal }
+import ./pond { Move, MoveRefusal }
 import ./rated { Rated }
 
 // The answer to the player's last key, if that didn't change the pond.
-pub type Reply = refused(Refusal) | hint(Hint)
+pub type Reply = refused(MoveRefusal) | hint(Hint)
 
 pub type Choice = built_in(index: Size) | own(Rated)
 

@@ -31,7 +31,7 @@ pub fn show(app: App) {
     },
   )
 
-  layout.show_news(columns => news.latest(app, columns))
+  layout.show_news(columns => news.in_crossing(app, columns))
   layout.show_keys(
     [
       ("←↑→↓", "walk"),

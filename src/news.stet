@@ -1,9 +1,10 @@
 // The line under the basin, which says what just happened or what's about to.
 import ./app { App }
 import ./hint { Hint }
-import ./pond { Pond, Refusal }
+import ./pond { Pond }
 import ./reasons
 import ./water { Event }
+import ./workshop { Workshop }
 
 pub type Mood = calm | warning | success
 pub data News { text: Text, mood: Mood = :calm }
@@ -11,7 +12,7 @@ pub data News { text: Text, mood: Mood = :calm }
 pub const best_not_saved = "Your best wasn't saved."
 
 // `columns` is the room that there is on the line.
-pub fn latest(app: App, columns: Size) -> News {
+pub fn in_crossing(app: App, columns: Size) -> News {
   if app.alert is some(alert) and not app.is_in_trial() { return warn(reasons.for_alert(alert)) }
   crossing = app.in_play()
   danger = danger_underfoot(crossing.attempt.pond)
@@ -20,7 +21,10 @@ pub fn latest(app: App, columns: Size) -> News {
     (some(:hint(given)), _) => News { text: advise(given) }
     (_, :crossed) => praise(app)
     (_, :dunked) => warn("Splash! Press u to take that back, or r to start again.")
-    (some(:refused(refusal)), _) => News { text: after_warning(danger, [explain(refusal)]), mood }
+    (some(:refused(refusal)), _) => News {
+      text: after_warning(danger, [reasons.for_move(refusal)]),
+      mood,
+    }
     (none, _) => News { text: report_turn(danger, crossing.attempt.events(), columns), mood }
   }
 }
@@ -92,19 +96,25 @@ fn danger_underfoot(pond: Pond) -> Text? {
   }
 }
 
-fn explain(refusal: Refusal) -> Text {
-  match refusal {
-    :no_footing => "There's nothing to stand on there."
-    :no_room_to_land(name) => "{name} needs two squares of clear water beyond its saucer."
-    :is_over => "The crossing is over."
-  }
-}
-
 fn describe(event: Event) -> Text {
   match event {
     :opened(name, side) => "{name} opens {side.name}."
     :shoved(name, moved, side) => "{name} shoves {moved} {side.name}."
     :waited(name, side) => "{name} waits for room to the {side.name}."
     :sank(name, _) => "{name} sinks."
+  }
+}
+
+pub fn in_workshop(workshop: Workshop) -> News {
+  if workshop.setback is some(setback) { return warn(reasons.for_setback(setback)) }
+  folding = workshop.bench.flower()
+    else return News { text: "Paint the square at the cursor, or move onto a flower to fold it." }
+  number = workshop.bench.crease + 1
+  News {
+    text: if number <= folding.folds.size {
+      "{folding.name}'s crease {number} of {folding.folds.size} is chosen."
+    } else {
+      "Press a capital N, E, S or W to give {folding.name} a last crease on that side."
+    },
   }
 }

@@ -9,7 +9,7 @@ const skim = 2
 pub data DryFlower { saucer: Square, bud: Frozen<Bud> }
 pub type Move = walk(Side) | wait
 pub type Outcome = crossing | crossed | dunked
-pub type Refusal = no_footing | no_room_to_land(Char) | is_over
+pub type MoveRefusal = no_footing | no_room_to_land(Char) | is_over
 
 pub type Pond {
   pub readonly water: Water,
@@ -92,9 +92,9 @@ pub spec fn Pond.follows_move(self, before: Pond, move: Move) -> Bool {
 // A beetle that walks onto a saucer tips its flower off the far side.
 fn Pond.walk(edit self, side: Side) {
   target = @beetle.next(side)
-  if not @has_footing(target) { fail Refusal.no_footing }
+  if not @has_footing(target) { fail MoveRefusal.no_footing }
   if @dry.find_where(flower => flower.saucer == target) is some(index) {
-    heart = @landing(target, side) else fail Refusal.no_room_to_land(@dry[index].bud.name)
+    heart = @landing(target, side) else fail MoveRefusal.no_room_to_land(@dry[index].bud.name)
     @water.launch(@dry.remove(index).bud, heart)
   }
 
@@ -180,7 +180,7 @@ pub fn Pond.play(edit self, move: Move) -> List<Event> {
     }
   }
 
-  if @outcome() is not :crossing { fail Refusal.is_over }
+  if @outcome() is not :crossing { fail MoveRefusal.is_over }
   spec afloat = @water.flowers
   if move is :walk(side) { @walk(side) }
   prove every flower in @water.flowers {

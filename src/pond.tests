@@ -13,9 +13,9 @@ test "a flower stays dry however long the beetle waits" {
 }
 
 test "the beetle won't walk into water, reeds or the rim, or onto a petal that's still folded" {
-  expect after(bridge, "EE") fails Refusal.no_footing
-  expect after(bridge, "W") fails Refusal.no_footing
-  expect after("@%>", "E") fails Refusal.no_footing
+  expect after(bridge, "EE") fails MoveRefusal.no_footing
+  expect after(bridge, "W") fails MoveRefusal.no_footing
+  expect after("@%>", "E") fails MoveRefusal.no_footing
 }
 
 test "a flower is tipped the way that the beetle walks" {
@@ -25,12 +25,12 @@ test "a flower is tipped the way that the beetle walks" {
 
 test "a flower needs two squares of clear water to land" {
   map = each("@A#..", "@A.%.", "@A.")
-  expect after("{map}\n\nA thin W2", "E") fails Refusal.no_room_to_land('A')
+  expect after("{map}\n\nA thin W2", "E") fails MoveRefusal.no_room_to_land('A')
 }
 
 test "a flower can't land on another" {
   basin = "#######\n@A...B#\n\nA thin N2\nB thin N2"
-  expect after(basin, "ENEEEEESW") fails Refusal.no_room_to_land('B')
+  expect after(basin, "ENEEEEESW") fails MoveRefusal.no_room_to_land('B')
 }
 
 test "the beetle is dunked if it stays on a sinking flower, but can step off on its last turn" {
@@ -40,5 +40,5 @@ test "the beetle is dunked if it stays on a sinking flower, but can step off on 
 }
 
 test "nothing moves once the crossing is over" {
-  expect after(bridge, each("E.EEEE.", "E.EEE....E")) fails Refusal.is_over
+  expect after(bridge, each("E.EEEE.", "E.EEE....E")) fails MoveRefusal.is_over
 }

@@ -1,5 +1,6 @@
 // A player's basin that's fit to be played, and the reasons that one may not be.
 import io
+import settings
 import system { FsError }
 import ./basins { Basin }
 import ./design { Design, Flaw }
@@ -10,6 +11,7 @@ import ./solver
 
 pub type Trouble =
   | bad_title
+  | no_home_folder
   | unreadable(FsError)
   | misprint(Misprint)
   | flaw(Flaw)
@@ -42,7 +44,7 @@ pub fn Rated.load(name: Str) -> Rated fails Trouble {
       Misprint(misprint) => fail Trouble.misprint(misprint)
       Flaw(flaw) => fail Trouble.flaw(flaw)
       io.Error(error) => fail Trouble.unreadable(error.reason)
-      else => fail Trouble.unreadable(:missing)  // There's no home folder.
+      settings.Invalid(_) => fail Trouble.no_home_folder
     }
   }
 

@@ -1,12 +1,22 @@
-// Says why a player's basin or an edit is refused. Each reason fits on the line of news.
+// Says why a move, an edit or a basin is refused. Each reason fits on the line of news.
 import system { FsError }
 import ./app { Alert }
 import ./basins
-import ./bench { Refusal }
+import ./bench { EditRefusal }
 import ./design { Flaw }
+import ./pond { MoveRefusal }
 import ./rated { Trouble }
 import ./sheet { Misprint }
 import ./shelf
+import ./workshop { Setback }
+
+pub fn for_move(refusal: MoveRefusal) -> Text {
+  match refusal {
+    :no_footing => "There's nothing to stand on there."
+    :no_room_to_land(name) => "{name} needs two squares of clear water beyond its saucer."
+    :is_over => "The crossing is over."
+  }
+}
 
 pub fn for_alert(alert: Alert) -> Text {
   match alert {
@@ -17,10 +27,32 @@ pub fn for_alert(alert: Alert) -> Text {
   }
 }
 
+pub fn for_setback(setback: Setback) -> Text {
+  match setback {
+    :not_edited(refusal) => for_edit(refusal)
+    :not_kept(trouble) => "{for_trouble(trouble)} The basin wasn't kept."
+    :not_tried(trouble) => "{for_trouble(trouble)} The basin can't be tried."
+    :save_failed => "The basin couldn't be saved."
+  }
+}
+
+fn for_edit(refusal: EditRefusal) -> Text {
+  match refusal {
+    :flaw(flaw) => for_flaw(flaw)
+    :covers_beetle => "The beetle can't be painted over. Put it somewhere else first."
+    :covers_leaf => "The leaf can't be painted over. Put it somewhere else first."
+    :no_flower => "Move the cursor onto a flower first."
+    :no_crease => "The new crease needs a side first: N, E, S or W."
+  }
+}
+
+const file_is_gone = "Its file is gone."
+
 pub fn for_trouble(trouble: Trouble) -> Text {
   match trouble {
     :bad_title =>
       "A title has 1 to {shelf.max_title_size} English letters, digits, hyphens and inner spaces."
+    :no_home_folder => file_is_gone
     :unreadable(error) => for_file(error)
     :misprint(misprint) => for_misprint(misprint)
     :flaw(flaw) => for_flaw(flaw)
@@ -31,7 +63,7 @@ pub fn for_trouble(trouble: Trouble) -> Text {
 
 fn for_file(error: FsError) -> Text {
   match error {
-    :missing => "Its file is gone."
+    :missing => file_is_gone
     :too_large => "Its file is over {shelf.max_file_kilobytes} KB, which is too large for a basin."
     :is_folder | :link | :not_file => "That's a folder, a link or a pipe, and not a plain file."
     else => "Its file couldn't be read."
@@ -48,16 +80,6 @@ fn for_misprint(misprint: Misprint) -> Text {
     :no_line(name) => "{name} is on the map, but its line is missing."
     :two_lines(name) => "{name} has more than one line."
     :no_saucer(name) => "{name} has a line, but isn't on the map."
-  }
-}
-
-pub fn for_refusal(refusal: Refusal) -> Text {
-  match refusal {
-    :flaw(flaw) => for_flaw(flaw)
-    :covers_beetle => "The beetle can't be painted over. Put it somewhere else first."
-    :covers_leaf => "The leaf can't be painted over. Put it somewhere else first."
-    :no_flower => "Move the cursor onto a flower first."
-    :no_crease => "The new crease needs a side first: N, E, S or W."
   }
 }
 

@@ -94,6 +94,15 @@ test "a file is read again as it's picked, and a refusal shows even after a cros
   expect window.news() == "Mine: Its file is gone."
 }
 
+test "with no home folder, a basin's file counts as gone" {
+  copy_in("Mine", side_step)
+  var window = Window()
+  window.press("b\x1b[F")
+  Env.vars.clear()
+  window.press("\r")
+  expect window.news() == "Mine: Its file is gone."
+}
+
 test "a refusal takes a hint's place, and stays until the crossing has something else to say" {
   copy_in("Mine", "rubbish")
   refusal = "Mine: The map needs 7 rows and then a blank line, but has 1."

@@ -1,20 +1,20 @@
 // A visit to the workshop: the design, the edits to take back, and any trial.
-import ./bench { Bench, Edit, Refusal }
+import ./bench { Bench, Edit, EditRefusal }
 import ./crossing { Crossing }
 import ./design { Design }
 import ./grid { Side }
 import ./rated { Rated, Trouble }
 import ./sheet
 
-// The answer to the player's last key, if that was refused.
-pub type Notice = refused(Refusal) | unplayable(Trouble) | not_saved | not_tried(Trouble)
+// Why the player's last key didn't do what it asked. A basin with no par isn't kept or tried.
+pub type Setback = not_edited(EditRefusal) | not_kept(Trouble) | not_tried(Trouble) | save_failed
 
 pub type Workshop {
   pub readonly bench: Bench,
   // The bench as it was before each edit, oldest first. They're frozen since the App is copied at
   // every key.
   pub readonly past: List<Frozen<Bench>> = [],
-  pub notice: Notice? = none,
+  pub setback: Setback? = none,
   // While the design is being tried, this is shown in the workshop's place.
   pub trial: Crossing? = none,
 }
@@ -30,11 +30,11 @@ pub fn Workshop.apply(edit self, change: Edit) {
   }
 
   next = @bench.edited(change) catch refusal {
-    @notice = :refused(refusal)
+    @setback = :not_edited(refusal)
     return
   }
 
-  @notice = none
+  @setback = none
   if next.made != @bench.made { @past.push(Frozen.of(replace(edit @bench, next))) }
 }
 
@@ -46,22 +46,22 @@ pub fn Workshop.undo(edit self) {
   }
 
   if @past.pop() is some(last) { @bench = last.value }
-  @notice = none
+  @setback = none
 }
 
 pub fn Workshop.move_cursor(edit self, side: Side) {
   @bench.move_cursor(side)
-  @notice = none
+  @setback = none
 }
 
 pub fn Workshop.choose_next_crease(edit self) {
-  @notice = none
-  @bench.choose_next_crease() catch refusal { @notice = :refused(refusal) }
+  @setback = none
+  @bench.choose_next_crease() catch refusal { @setback = :not_edited(refusal) }
 }
 
 pub fn Workshop.choose_new_crease(edit self) {
-  @notice = none
-  @bench.choose_new_crease() catch refusal { @notice = :refused(refusal) }
+  @setback = none
+  @bench.choose_new_crease() catch refusal { @setback = :not_edited(refusal) }
 }
 
 // Starts a trial of the design, or else says why it has no par.
@@ -78,9 +78,9 @@ pub fn Workshop.start_trial(edit self) {
   }
 
   // A search can take a second, so a key that's held down mustn't repeat it.
-  if @notice is some(:not_tried(_)) { return }
+  if @setback is some(:not_tried(_)) { return }
   rated = Rated.of("Trial", @bench.made) catch trouble {
-    @notice = :not_tried(trouble)
+    @setback = :not_tried(trouble)
     return
   }
 

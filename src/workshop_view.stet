@@ -7,12 +7,10 @@ import ./cards
 import ./grid { Side }
 import ./keyboard
 import ./layout
-import ./news { News }
+import ./news
 import ./picture
 import ./plan
-import ./reasons
 import ./sheet
-import ./workshop { Notice, Workshop }
 
 // All but the flower's are the symbols of a basin's file.
 table brush_key(brush: Brush) -> Char {
@@ -44,7 +42,7 @@ pub fn show(app: App) {
     },
   )
 
-  layout.show_news(_ => latest_news(workshop))
+  layout.show_news(_ => news.in_workshop(workshop))
   layout.show_keys(
     [
       ("←↑→↓", "move"),
@@ -57,29 +55,6 @@ pub fn show(app: App) {
     ],
     indent: " ",
   )
-}
-
-fn latest_news(workshop: Workshop) -> News {
-  if workshop.notice is some(notice) { return News { text: explain(notice), mood: :warning } }
-  folding = workshop.bench.flower()
-    else return News { text: "Paint the square at the cursor, or move onto a flower to fold it." }
-  number = workshop.bench.crease + 1
-  News {
-    text: if number <= folding.folds.size {
-      "{folding.name}'s crease {number} of {folding.folds.size} is chosen."
-    } else {
-      "Press a capital N, E, S or W to give {folding.name} a last crease on that side."
-    },
-  }
-}
-
-fn explain(notice: Notice) -> Text {
-  match notice {
-    :refused(refusal) => reasons.for_refusal(refusal)
-    :unplayable(trouble) => "{reasons.for_trouble(trouble)} The basin wasn't kept."
-    :not_saved => "The basin couldn't be saved."
-    :not_tried(trouble) => "{reasons.for_trouble(trouble)} The basin can't be tried."
-  }
 }
 
 pub fn handle_keys(edit app: App) {
