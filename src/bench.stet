@@ -1,12 +1,12 @@
 // A design that's being worked on, and the edits that can be made at its cursor.
 import ./basins
-import ./design { Design, Flaw, Fold, Folding, Tile }
+import ./design { Design, Flaw }
+import ./draft { DraftBud, DraftCrease, DraftTile, Mark }
 import ./flower { Paper }
 import ./grid { Side, Square }
 
-pub type Brush = water | stone | reeds | leaf | beetle | flower
 pub type Refolding = change_paper | set_side(Side) | set_turns(Int) | remove_crease
-pub type Edit = paint(Brush) | refold(Refolding)
+pub type Edit = paint(Mark) | add_flower | refold(Refolding)
 pub type EditRefusal = flaw(Flaw) | covers_beetle | covers_leaf | no_flower | no_crease
 
 type Place = Int where 0 <= it < basins.width * basins.height
@@ -15,7 +15,7 @@ type Place = Int where 0 <= it < basins.width * basins.height
 pub type Bench { pub readonly made: Design, place: Place, pub readonly crease: Size = 0 }
 
 pub fn Bench.new(take made: Design) -> Bench {
-  place = made.tiles.find(:beetle) else panic("a design has a beetle")
+  place = made.tiles.find(:mark(:beetle)) else panic("a design has a beetle")
   Bench { made, place }
 }
 
@@ -24,8 +24,8 @@ pub fn Bench.cursor(self) -> Square {
 }
 
 // Returns the flower at the cursor.
-pub fn Bench.flower(self) -> Folding? {
-  if @made.tiles[@place] is :flower(folding) { folding } else { none }
+pub fn Bench.flower(self) -> DraftBud? {
+  if @made.tiles[@place] is :flower(bud) { bud } else { none }
 }
 
 // The cursor stops at the rim.
@@ -37,24 +37,25 @@ pub fn Bench.move_cursor(edit self, side: Side) {
 }
 
 pub fn Bench.choose_next_crease(edit self) {
-  folding = @flower() else fail EditRefusal.no_flower
-  @crease = if @crease + 1 < folding.folds.size { @crease + 1 } else { 0 }
+  bud = @flower() else fail EditRefusal.no_flower
+  @crease = if @crease + 1 < bud.creases.size { @crease + 1 } else { 0 }
 }
 
 pub fn Bench.choose_new_crease(edit self) {
-  folding = @flower() else fail EditRefusal.no_flower
-  @crease = folding.folds.size
+  bud = @flower() else fail EditRefusal.no_flower
+  @crease = bud.creases.size
 }
 
 pub fn Bench.edited(self, change: Edit) -> Bench fails EditRefusal {
   var tiles = @made.tiles, crease = @crease
   match change {
-    :paint(brush) => paint(edit tiles, @place, brush)
+    :paint(mark) => put(edit tiles, @place, :mark(mark))
+    :add_flower => if @flower() is none { put(edit tiles, @place, :flower(new_flower(tiles))) }
     :refold(refolding) => {
-      var folding = @flower() else fail EditRefusal.no_flower
-      refold(edit folding, crease, refolding)
-      if refolding is :remove_crease and crease > 0 and crease == folding.folds.size { crease -= 1 }
-      tiles[@place] = :flower(folding)
+      var bud = @flower() else fail EditRefusal.no_flower
+      refold(edit bud, crease, refolding)
+      if refolding is :remove_crease and crease > 0 and crease == bud.creases.size { crease -= 1 }
+      tiles[@place] = :flower(bud)
     }
   }
 
@@ -62,43 +63,41 @@ pub fn Bench.edited(self, change: Edit) -> Bench fails EditRefusal {
   Bench { made, place: @place, crease: if made.tiles[@place] is :flower(_) { crease } else { 0 } }
 }
 
-fn paint(edit tiles: List<Tile>, place: Place, brush: Brush) {
-  tile: Tile = match brush {
-    :water => :water
-    :stone => :stone
-    :reeds => :reeds
-    :leaf => :leaf
-    :beetle => :beetle
-    :flower => if tiles[place] is :flower(_) { return } else { :flower(new_flower(tiles)) }
+fn put(edit tiles: List<DraftTile>, place: Place, take tile: DraftTile) {
+  if tiles[place] == tile { return }
+  if tiles[place] is :mark(:beetle) { fail EditRefusal.covers_beetle }
+  if tiles[place] is :mark(:leaf) { fail EditRefusal.covers_leaf }
+  if tile is :mark(:beetle | :leaf) and tiles.find(tile) is some(left) {
+    tiles[left] = :mark(:stone)
   }
 
-  if tiles[place] == tile { return }
-  if tiles[place] is :beetle { fail EditRefusal.covers_beetle }
-  if tiles[place] is :leaf { fail EditRefusal.covers_leaf }
-  if tile is :beetle | :leaf and tiles.find(tile) is some(left) { tiles[left] = :stone }
   tiles[place] = tile
 }
 
-fn new_flower(tiles: [Tile]) -> Folding {
+fn new_flower(tiles: [DraftTile]) -> DraftBud {
   name = design.letters.first_where(letter => not tiles.any(tile => tile.is_flower(letter)))
     else fail EditRefusal.flaw(:too_many_flowers)
-  Folding { name, paper: :thin, folds: [Fold { side: :east, turns: Paper.thin.quickest }] }
+  DraftBud {
+    name,
+    paper: :thin,
+    creases: [DraftCrease { side: :east, turns: Paper.thin.quickest }],
+  }
 }
 
-fn refold(edit folding: Folding, crease: Size, refolding: Refolding) {
-  is_new = crease >= folding.folds.size
+fn refold(edit bud: DraftBud, chosen: Size, refolding: Refolding) {
+  is_new = chosen >= bud.creases.size
   match refolding {
     :change_paper => {
-      paper = if folding.paper is :thin { Paper.thick } else { Paper.thin }
-      folding.paper = paper
-      for edit fold in folding.folds {
-        fold.turns = fold.turns.clamp(paper.quickest, paper.slowest)
+      paper = if bud.paper is :thin { Paper.thick } else { Paper.thin }
+      bud.paper = paper
+      for edit crease in bud.creases {
+        crease.turns = crease.turns.clamp(paper.quickest, paper.slowest)
       }
     }
-    :set_side(side) if is_new => folding.folds.push(Fold { side, turns: folding.paper.quickest })
+    :set_side(side) if is_new => bud.creases.push(DraftCrease { side, turns: bud.paper.quickest })
     :set_turns(_) | :remove_crease if is_new => fail EditRefusal.no_crease
-    :set_side(side) => folding.folds[crease].side = side
-    :set_turns(turns) => folding.folds[crease].turns = turns
-    :remove_crease => _ = folding.folds.remove(crease)
+    :set_side(side) => bud.creases[chosen].side = side
+    :set_turns(turns) => bud.creases[chosen].turns = turns
+    :remove_crease => _ = bud.creases.remove(chosen)
   }
 }

@@ -16,26 +16,26 @@ test "the cursor starts on the beetle, and stops at the rim" {
   expect bench.cursor() == Square { x, y } and bench.plan() == side_step
 }
 
-test "a brush changes just the square at the cursor" {
-  (brush, row) = each<(Brush, Str)>((:water, "@.A"), (:stone, "@#A"), (:reeds, "@%A"))
-  expect bench_at(1, 2).edited(:paint(brush)).plan() == side_step.replace("@#A", row)
+test "painting changes just the square at the cursor" {
+  (mark, row) = each<(Mark, Str)>((:water, "@.A"), (:stone, "@#A"), (:reeds, "@%A"))
+  expect bench_at(1, 2).edited(:paint(mark)).plan() == side_step.replace("@#A", row)
 }
 
 test "the beetle and the leaf leave a stone behind, and can't be painted over" {
   expect bench_at(3, 2).edited(:paint(:beetle)).plan() == side_step.replace("@#A.", "##A@")
   expect bench_at(3, 2).edited(:paint(:leaf)).plan()
     == side_step.replace(">", "#").replace("A.", "A>")
-  brush = each(Brush.all)
-  if brush is :beetle {
-    expect bench_at(0, 2).edited(:paint(brush)).plan() == side_step
+  change = each(Mark.all.map(mark => Edit.paint(mark)) + [Edit.add_flower])
+  if change is :paint(:beetle) {
+    expect bench_at(0, 2).edited(change).plan() == side_step
   } else {
-    expect bench_at(0, 2).edited(:paint(brush)) fails :covers_beetle
+    expect bench_at(0, 2).edited(change) fails :covers_beetle
   }
 
-  if brush is :leaf {
-    expect bench_at(6, 6).edited(:paint(brush)).plan() == side_step
+  if change is :paint(:leaf) {
+    expect bench_at(6, 6).edited(change).plan() == side_step
   } else {
-    expect bench_at(6, 6).edited(:paint(brush)) fails :covers_leaf
+    expect bench_at(6, 6).edited(change) fails :covers_leaf
   }
 }
 
@@ -43,13 +43,14 @@ test "a new flower takes the first free letter, and there's none for a fifth" {
   var bench = bench_at(2, 2).edited(:paint(:water))
   expect bench.plan() == side_step.replace("A thin W1 E1\n", "").replace("A", ".")
   for name in ['A', 'C', 'D'] {
-    bench = bench.edited(:paint(:flower))
-    expect bench.flower() == Folding { name, paper: :thin, folds: [Fold { side: :east, turns: 1 }] }
-    expect bench.edited(:paint(:flower)) == bench
+    bench = bench.edited(:add_flower)
+    expect bench.flower()
+      == DraftBud { name, paper: :thin, creases: [DraftCrease { side: :east, turns: 1 }] }
+    expect bench.edited(:add_flower) == bench
     bench.move_cursor(:east)
   }
 
-  expect bench.edited(:paint(:flower)) fails :flaw(:too_many_flowers)
+  expect bench.edited(:add_flower) fails :flaw(:too_many_flowers)
 }
 
 test "changing paper moves each number to the nearest that's allowed" {

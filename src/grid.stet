@@ -9,6 +9,10 @@ pub table Side | dx: Int | dy: Int | arrow: Str | letter: Char {
   west         | -1      | 0       | "←"        | 'W'
 }
 
+pub fn Side.from_letter(letter: Char) -> Side? {
+  Side.all.first_where(side => side.letter == letter)
+}
+
 pub fn Square.next(self, side: Side) -> Square { Square { x: @x + side.dx, y: @y + side.dy } }
 
 pub fn Square.toward(self, side: Side, distance: Int) -> Square {

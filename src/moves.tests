@@ -1,12 +1,13 @@
 // Lets tests write moves as letters: N, E, S or W to walk, and a dot to wait.
+import ./grid { Side }
 import ./plan
 import ./pond { Move, Pond }
 
 pub fn parse(letters: Str) -> List<Move> {
-  letters.bytes.map(letter => if letter == '.' {
+  letters.char_list().map(letter => if letter == '.' {
     Move.wait
   } else {
-    Move.walk(plan.parse_side(letter))
+    Move.walk(Side.from_letter(letter) else panic("{letter} isn't a move"))
   })
 }
 

@@ -107,14 +107,14 @@ fn describe(event: Event) -> Text {
 
 pub fn in_workshop(workshop: Workshop) -> News {
   if workshop.setback is some(setback) { return warn(reasons.for_setback(setback)) }
-  folding = workshop.bench.flower()
+  bud = workshop.bench.flower()
     else return News { text: "Paint the square at the cursor, or move onto a flower to fold it." }
   number = workshop.bench.crease + 1
   News {
-    text: if number <= folding.folds.size {
-      "{folding.name}'s crease {number} of {folding.folds.size} is chosen."
+    text: if number <= bud.creases.size {
+      "{bud.name}'s crease {number} of {bud.creases.size} is chosen."
     } else {
-      "Press a capital N, E, S or W to give {folding.name} a last crease on that side."
+      "Press a capital N, E, S or W to give {bud.name} a last crease on that side."
     },
   }
 }

@@ -33,22 +33,12 @@ fn parse_ground(symbol: u8) -> Ground {
   }
 }
 
-pub fn parse_side(letter: u8) -> Side {
-  match letter {
-    'N' => :north
-    'E' => :east
-    'S' => :south
-    'W' => :west
-    else => panic("a side has to be N, E, S or W")
-  }
-}
-
 fn parse_bud(line: Str) -> Bud {
   words = line.words().list()
   paper = Paper.from_name(words[1]) else panic("paper has to be thin or thick")
   var creases = List<Crease>()
   for word in words[2..] {
-    side = parse_side(word[0])
+    side = Side.from_letter(Char(word[0])) else panic("a side has to be N, E, S or W")
     reach = creases.count(crease => crease.side == side) + 1
     creases.push(Crease {
       side,

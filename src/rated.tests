@@ -1,6 +1,7 @@
 import random
 import ./attempt { Attempt }
-import ./bench { Bench, Brush, Edit }
+import ./bench { Bench, Edit }
+import ./draft { Mark }
 import ./grid { Side }
 import ./hint
 import ./picture
@@ -12,7 +13,11 @@ fn random_design(edit rng: random.Rng) -> Design {
   for _ in 0..rng.below(120) {
     side = Side.all[rng.below(4)]
     change: Edit = match rng.below(12) {
-      0 => :paint(Brush.all[rng.below(Brush.all.size)])
+      0 => if Mark.all.get(rng.below(Mark.all.size + 1)) is some(mark) {
+        :paint(mark)
+      } else {
+        :add_flower
+      }
       1 => :refold(:change_paper)
       2 => :refold(:set_side(side))
       3 => :refold(:set_turns(1 + rng.below(5)))

@@ -1,7 +1,8 @@
 // Writes a design as a plan, and reads one back from text that anyone may have written.
 // src/plan.stet explains a plan, and lays out a pond from one that's known to be sound.
 import ./basins
-import ./design { Design, Fold, Folding, Tile }
+import ./design { Design }
+import ./draft { DraftBud, DraftCrease, DraftTile, Mark }
 import ./flower { Paper }
 import ./grid { Side }
 
@@ -20,29 +21,18 @@ pub type Misprint =
 pub fn write(made: Design) -> Text {
   var text = ""
   for row in made.tiles.chunks(basins.width) {
-    for tile in row { text.push_char(symbol_of(tile)) }
+    for tile in row { text.push_char(tile.symbol()) }
     text.add("\n")
   }
 
   text.add("\n")
-  for folding in made.flowers() {
-    text.add("{folding.name} {folding.paper.name}")
-    for fold in folding.folds { text.add(" {fold.side.letter}{fold.turns}") }
+  for bud in made.flowers() {
+    text.add("{bud.name} {bud.paper.name}")
+    for crease in bud.creases { text.add(" {crease.side.letter}{crease.turns}") }
     text.add("\n")
   }
 
   text
-}
-
-fn symbol_of(tile: Tile) -> Char {
-  match tile {
-    :water => '.'
-    :stone => '#'
-    :reeds => '%'
-    :leaf => '>'
-    :beetle => '@'
-    :flower(folding) => folding.name
-  }
 }
 
 // Fails with a Misprint, or with a design.Flaw if it's a plan that breaks the workshop's rules.
@@ -52,14 +42,14 @@ pub fn read(contents: [u8]) -> Design {
   height = lines.find_where(line => line.is_blank()) else lines.size
   if height != basins.height { fail Misprint.row_count(height) }
 
-  var flowers = Map<Char, Folding>()
+  var flowers = Map<Char, DraftBud>()
   for index in height + 1..lines.size {
-    folding = read_flower(lines[index]) else fail Misprint.bad_line(index + 1)
-    if flowers.has(folding.name) { fail Misprint.two_lines(folding.name) }
-    flowers[folding.name] = folding
+    bud = read_flower(lines[index]) else fail Misprint.bad_line(index + 1)
+    if flowers.has(bud.name) { fail Misprint.two_lines(bud.name) }
+    flowers[bud.name] = bud
   }
 
-  var tiles = List<Tile>()
+  var tiles = List<DraftTile>()
   for index, line in lines[..height] {
     if line.char_count() != basins.width { fail Misprint.row_length(index + 1, line.char_count()) }
     for symbol in line.chars { tiles.push(read_tile(symbol, index + 1, flowers)) }
@@ -72,28 +62,22 @@ pub fn read(contents: [u8]) -> Design {
   Design.of(tiles)
 }
 
-fn read_tile(symbol: Char, row: Int, flowers: Map<Char, Folding>) -> Tile {
-  match symbol {
-    '.' => :water
-    '#' => :stone
-    '%' => :reeds
-    '>' => :leaf
-    '@' => :beetle
-    'A'..='Z' => :flower(flowers.get(symbol) else fail Misprint.no_line(symbol))
-    else => fail Misprint.unknown_symbol(row)
-  }
+fn read_tile(symbol: Char, row: Int, flowers: Map<Char, DraftBud>) -> DraftTile {
+  if Mark.all.first_where(mark => mark.symbol == symbol) is some(mark) { return :mark(mark) }
+  if symbol is not 'A'..='Z' { fail Misprint.unknown_symbol(row) }
+  :flower(flowers.get(symbol) else fail Misprint.no_line(symbol))
 }
 
-fn read_flower(line: Str) -> Folding? {
+fn read_flower(line: Str) -> DraftBud? {
   words = line.words().list()
   [name, paper, ..] = words else return none
   if name.size != 1 or name[0] is not 'A'..='Z' { return none }
-  var folds = List<Fold>()
+  var creases = List<DraftCrease>()
   for word in words[2..] {
     [letter, digit] = word.char_list() else return none
-    side = try Side.all.first_where(way => way.letter == letter)
-    folds.push(Fold { side, turns: try digit.to_digit(10) })
+    side = try Side.from_letter(letter)
+    creases.push(DraftCrease { side, turns: try digit.to_digit(10) })
   }
 
-  Folding { name: Char(name[0]), paper: try Paper.from_name(paper), folds }
+  DraftBud { name: Char(name[0]), paper: try Paper.from_name(paper), creases }
 }

@@ -22,7 +22,7 @@ test "line endings, blank lines at the end, spacing and the flowers' order make 
 
 test "a basin with no flowers needs no blank line, and letters may be skipped" {
   expect write(read(one_step.trim_end())) == one_step
-  expect read(side_step.replace("A", "D")).flowers().map(folding => folding.name) == ['B', 'D']
+  expect read(side_step.replace("A", "D")).flowers().map(bud => bud.name) == ['B', 'D']
 }
 
 test "text that isn't a plan is refused, with the reason" {

@@ -2,8 +2,8 @@
 import extra/term_ui as ui
 import ./app { App }
 import ./attempt { Attempt }
-import ./bench { Brush }
 import ./cards
+import ./draft { Mark }
 import ./grid { Side }
 import ./keyboard
 import ./layout
@@ -11,16 +11,6 @@ import ./news
 import ./picture
 import ./plan
 import ./sheet
-
-// All but the flower's are the symbols of a basin's file.
-table brush_key(brush: Brush) -> Char {
-  :water  => '.'
-  :stone  => '#'
-  :reeds  => '%'
-  :leaf   => '>'
-  :beetle => '@'
-  :flower => 'f'
-}
 
 pub fn show(app: App) {
   workshop = app.workshop else return
@@ -30,7 +20,7 @@ pub fn show(app: App) {
   layout.show_picture(
     () => picture.draw_with_cursor(Attempt.new(pond), bench.cursor()),
     () => {
-      cards.show(pond, pond, bench.flower().map(folding => (folding.name, bench.crease)))
+      cards.show(pond, pond, bench.flower().map(bud => (bud.name, bench.crease)))
       ui.spacer()
       layout.show_keys([(".", "water "), ("#", "stone")])
       layout.show_keys([("%", "reeds "), (">", "leaf")])
@@ -67,14 +57,15 @@ pub fn handle_keys(edit app: App) {
     if ui.is_pressed(:char(side.letter)) { workshop.apply(:refold(:set_side(side))) }
   }
 
-  for brush in Brush.all {
-    if ui.is_pressed(:char(brush_key(brush))) { workshop.apply(:paint(brush)) }
+  for mark in Mark.all {
+    if ui.is_pressed(:char(mark.symbol)) { workshop.apply(:paint(mark)) }
   }
 
   for turns, digit in "0123456789".char_list() {
     if ui.is_pressed(:char(digit)) { workshop.apply(:refold(:set_turns(turns))) }
   }
 
+  if ui.is_pressed(:char('f')) { workshop.apply(:add_flower) }
   if ui.is_pressed(:char('p')) { workshop.apply(:refold(:change_paper)) }
   if ui.is_pressed(:char('x')) { workshop.apply(:refold(:remove_crease)) }
   if ui.is_pressed(:tab) { workshop.choose_next_crease() }
