@@ -4,7 +4,7 @@ import ./bests { Bests, Course }
 import ./crossing { Choice, Crossing }
 import ./pond { Move }
 import ./rated { Rated, Trouble }
-import ./sheet
+import ./plan
 import ./shelf { Listed, Taken, Title, Version }
 import ./workshop { Workshop }
 
@@ -207,10 +207,7 @@ pub fn App.go_on(edit self) {
   if @next_basin() is some(index) { @start_basin(index) } else { @list_basins() }
 }
 
-pub fn App.open_workshop(edit self) {
-  made = sheet.read(@crossing.basin().plan) catch _ { panic("a basin breaks the workshop's rules") }
-  @workshop = Workshop(made)
-}
+pub fn App.open_workshop(edit self) { @workshop = Workshop(@crossing.basin().design()) }
 
 pub fn App.has_edits(self) -> Bool { @workshop is some(workshop) and not workshop.past.is_empty() }
 

@@ -1,10 +1,9 @@
 import ./moves
-import ./plan
 import ./samples { bridge }
 
 test "undo goes back through every turn, even from a dunking" {
   letters = "E.EEE...."
-  var attempt = Attempt.new(plan.parse(bridge))
+  var attempt = Attempt.new(moves.start(bridge))
   for move in moves.parse(letters) { attempt.play(move) }
   expect attempt.pond.outcome() == :dunked
   for count in reverse 0..letters.size {
@@ -13,11 +12,11 @@ test "undo goes back through every turn, even from a dunking" {
   }
 
   attempt.undo()
-  expect attempt == Attempt.new(plan.parse(bridge))
+  expect attempt == Attempt.new(moves.start(bridge))
 }
 
 test "a move that's refused isn't a turn" {
-  var attempt = Attempt.new(plan.parse(bridge))
+  var attempt = Attempt.new(moves.start(bridge))
   expect attempt.play(:walk(:north)) fails :no_footing
   expect attempt.turns.is_empty()
 }

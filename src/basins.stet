@@ -1,15 +1,16 @@
 // The basins to cross, in the order in which they teach the game. src/plan.stet explains a plan.
+import ./design { Design }
 import ./plan
 import ./pond { Pond }
-
-// Every map has this size.
-pub const width = 11
-pub const height = 7
 
 // `par` is the fewest turns that a crossing can take.
 pub data Basin { title: Text, tip: Text, par: Int, plan: Text }
 
-pub fn Basin.start(self) -> Pond { plan.parse(@plan) }
+pub fn Basin.design(self) -> Design {
+  plan.read(@plan) catch _ { panic("a basin breaks the workshop's rules") }
+}
+
+pub fn Basin.start(self) -> Pond { @design().lay_out() }
 
 pub const all: List<Basin> = [
   Basin {

@@ -14,7 +14,7 @@ test "every basin can be crossed in its par, and no faster" {
 test "every basin is the same size, and has a flower on each saucer" {
   pond = all[each(0..all.size)].start()
   rows = pond.water.terrain.rows
-  expect rows.size == height and rows.all(row => row.size == width)
+  expect rows.size == design.height and rows.all(row => row.size == design.width)
   expect rows.sum(row => row.count(ground => ground is :saucer)) == pond.dry.size
   expect Set.of(pond.dry.map(flower => flower.saucer)).size == pond.dry.size
 }

@@ -1,5 +1,4 @@
 // A design that's being worked on, and the edits that can be made at its cursor.
-import ./basins
 import ./design { Design, Flaw }
 import ./draft { DraftBud, DraftCrease, DraftTile, Mark }
 import ./flower { Paper }
@@ -9,7 +8,7 @@ pub type Refolding = change_paper | set_side(Side) | set_turns(Int) | remove_cre
 pub type Edit = paint(Mark) | add_flower | refold(Refolding)
 pub type EditRefusal = flaw(Flaw) | covers_beetle | covers_leaf | no_flower | no_crease
 
-type Place = Int where 0 <= it < basins.width * basins.height
+type Place = Int where 0 <= it < design.width * design.height
 
 // `crease` is the one that's chosen in the flower at the cursor. One past the last is a new one.
 pub type Bench { pub readonly made: Design, place: Place, pub readonly crease: Size = 0 }
@@ -19,9 +18,7 @@ pub fn Bench.new(take made: Design) -> Bench {
   Bench { made, place }
 }
 
-pub fn Bench.cursor(self) -> Square {
-  Square { x: @place % basins.width, y: @place / basins.width }
-}
+pub fn Bench.cursor(self) -> Square { draft.square_at(@place, design.width) }
 
 // Returns the flower at the cursor.
 pub fn Bench.flower(self) -> DraftBud? {
@@ -31,8 +28,8 @@ pub fn Bench.flower(self) -> DraftBud? {
 // The cursor stops at the rim.
 pub fn Bench.move_cursor(edit self, side: Side) {
   next = @cursor().next(side)
-  if not (0 <= next.x < basins.width and 0 <= next.y < basins.height) { return }
-  @place = next.y * basins.width + next.x
+  if not (0 <= next.x < design.width and 0 <= next.y < design.height) { return }
+  @place = next.y * design.width + next.x
   @crease = 0
 }
 

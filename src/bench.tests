@@ -1,17 +1,17 @@
 import ./samples { side_step }
-import ./sheet
+import ./plan
 
 // The beetle is at (0, 2), A at (2, 2), B at (6, 3) and the leaf at (6, 6).
-fn bench_at(x: Int, y: Int, plan: Str = side_step) -> Bench {
-  Bench { made: sheet.read(plan), place: y * basins.width + x }
+fn bench_at(x: Int, y: Int, text: Str = side_step) -> Bench {
+  Bench { made: plan.read(text), place: y * design.width + x }
 }
 
-fn Bench.plan(self) -> Text { sheet.write(@made) }
+fn Bench.plan(self) -> Text { plan.write(@made) }
 
 test "the cursor starts on the beetle, and stops at the rim" {
   (side, x, y) =
     each<(Side, Int, Int)>((:north, 0, 0), (:east, 10, 2), (:south, 0, 6), (:west, 0, 2))
-  var bench = Bench(sheet.read(side_step))
+  var bench = Bench(plan.read(side_step))
   for _ in 0..12 { bench.move_cursor(side) }
   expect bench.cursor() == Square { x, y } and bench.plan() == side_step
 }
@@ -54,9 +54,9 @@ test "a new flower takes the first free letter, and there's none for a fifth" {
 }
 
 test "changing paper moves each number to the nearest that's allowed" {
-  plan = side_step.replace("W1 E1", "W1 E2").replace("N3 S3", "N3 S4 S5")
-  expect bench_at(2, 2, plan).edited(:refold(:change_paper)).plan().contains("A thick W3 E3\n")
-  expect bench_at(6, 3, plan).edited(:refold(:change_paper)).plan().contains("B thin N2 S2 S2\n")
+  text = side_step.replace("W1 E1", "W1 E2").replace("N3 S3", "N3 S4 S5")
+  expect bench_at(2, 2, text).edited(:refold(:change_paper)).plan().contains("A thick W3 E3\n")
+  expect bench_at(6, 3, text).edited(:refold(:change_paper)).plan().contains("B thin N2 S2 S2\n")
 }
 
 test "creases are changed, added at the bottom and removed" {

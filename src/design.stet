@@ -1,8 +1,12 @@
 // A basin as a player makes it, and the rules that it keeps, in the workshop or in a file.
-import ./basins
 import ./draft { DraftBud, DraftTile }
 import ./flower { Paper }
 import ./grid { Side }
+import ./pond { Pond }
+
+// Every map has this size.
+pub const width = 11
+pub const height = 7
 
 // There are at most four flowers, since each has a letter of its own.
 pub const letters = ['A', 'B', 'C', 'D']
@@ -47,7 +51,7 @@ spec fn is_well_folded(bud: DraftBud) -> Bool {
 }
 
 pub fn Design.of(take tiles: List<DraftTile>) -> Design {
-  require tiles.size == basins.width * basins.height
+  require tiles.size == width * height
   claim succeeds == keeps_rules(tiles)
   claim if succeeds { result.tiles == tiles }
 
@@ -85,3 +89,5 @@ pub fn Design.flowers(self) -> List<DraftBud> {
     .filter_map(tile => if tile is :flower(bud) { some(bud) } else { none })
     .sorted_by(bud => bud.name)
 }
+
+pub fn Design.lay_out(self) -> Pond { draft.lay_out(@tiles, width) }

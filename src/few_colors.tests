@@ -7,7 +7,6 @@ import ./basins
 import ./moves
 import ./palette
 import ./picture
-import ./plan
 import ./solver
 import ./window { Window }
 
@@ -42,7 +41,7 @@ test "a flower of any dye and paper can be seen from dry to sunk" {
   support: ColorSupport = each(:ansi16, :ansi256)
   name = each("A", "B", "C", "D")
   folds = each("thin W1 E1 E1 N1 S1", "thick W3 E3 E3 N3 S3")
-  var attempt = Attempt.new(plan.parse("......\n@{name}....\n......\n\n{name} {folds}"))
+  var attempt = Attempt.new(moves.start("......\n@{name}....\n......\n\n{name} {folds}"))
   for move in moves.parse("E..EE" + ".".repeat(15)) {
     expect unseen(picture.draw(attempt), support) == ""
     attempt.play(move) catch :is_over {}

@@ -1,10 +1,9 @@
 import ./basins
 import ./moves
-import ./plan
 import ./samples { bridge }
 
 fn hint_after(letters: Str, limit: Size = solver.max_positions) -> Hint? {
-  var attempt = Attempt.new(plan.parse(bridge))
+  var attempt = Attempt.new(moves.start(bridge))
   for move in moves.parse(letters) { attempt.play(move) }
   for_attempt(attempt, limit)
 }

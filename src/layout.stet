@@ -1,14 +1,14 @@
 // The parts of the screen that a crossing and the workshop share, from the top down.
 import extra/term_ui as ui
 import extra/tui { Frame, Key, Run, Style }
-import ./basins
+import ./design
 import ./grid { Side }
 import ./news { News }
 import ./palette
 import ./picture
 
-const picture_columns = basins.width * picture.tile_columns
-const picture_rows = basins.height * picture.tile_rows
+const picture_columns = design.width * picture.tile_columns
+const picture_rows = design.height * picture.tile_rows
 
 pub table direction_keys(side: Side) -> [Key; 2] {
   :north => [:up, :char('w')]

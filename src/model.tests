@@ -4,7 +4,6 @@ import ./flower { Bud, Crease, Paper }
 import ./grid { Side, Square }
 import ./moves
 import ./plain { Game, Model, Sketch, Spot }
-import ./plan
 import ./pond { Pond }
 import ./terrain { Ground, Terrain }
 import ./water { Water }
@@ -113,7 +112,7 @@ test "a crossing of a random basin goes as the model's does" {
   for seed in 0..1500 {
     var rng = random.new(u64(seed))
     basin = plain.random_basin(edit rng)
-    var pond = plan.parse(basin), game = Game(basin)
+    var pond = moves.start(basin), game = Game(basin)
     for _ in 0..60 {
       letter = game.restless_move(edit rng)
       before = game

@@ -7,6 +7,7 @@ import ./grid { Side, Square }
 import ./palette { Tint }
 import ./pond { Pond }
 import ./terrain { Ground }
+import ./water { Event }
 
 pub const tile_columns = 5
 pub const tile_rows = 3
@@ -55,7 +56,18 @@ fn stamp(edit frame: Frame, square: Square, sprite: Sprite, style: Style) {
 }
 
 pub fn draw(attempt: Attempt) -> Frame {
-  pond = attempt.pond
+  draw_pond(attempt.pond, attempt.turns.size, attempt.events())
+}
+
+// The cursor takes only the corners of its tile, which no label uses.
+pub fn draw_with_cursor(start: Pond, cursor: Square) -> Frame {
+  var frame = draw_pond(start, turn: 0, events: [])
+  stamp(edit frame, cursor, ["┏   ┓", "", "┗   ┛"], palette.ink.on(palette.pollen, bold: true))
+  frame
+}
+
+// `events` are what happened in the last turn.
+fn draw_pond(pond: Pond, turn: Size, events: [Event]) -> Frame {
   rows = pond.water.terrain.rows
   var frame = Frame.new((rows[0].size * tile_columns, rows.size * tile_rows))
   for row in 0..frame.rows {
@@ -63,9 +75,7 @@ pub fn draw(attempt: Attempt) -> Frame {
   }
 
   for y, row in rows {
-    for x, ground in row {
-      draw_ground(edit frame, Square { x, y }, ground, attempt.turns.size)
-    }
+    for x, ground in row { draw_ground(edit frame, Square { x, y }, ground, turn) }
   }
 
   forecasts = forecast.all(pond)
@@ -73,7 +83,7 @@ pub fn draw(attempt: Attempt) -> Frame {
     if pond.water.is_clear(expected.square) { draw_shadow(edit frame, expected) }
   }
 
-  for event in attempt.events() {
+  for event in events {
     if event is :sank(_, heart) {
       stamp(edit frame, heart, [" ∘ ° ", "( ○ )", " ° ∘ "], palette.foam.on(palette.water))
     }
@@ -83,13 +93,6 @@ pub fn draw(attempt: Attempt) -> Frame {
   for flower in pond.water.flowers { draw_flower(edit frame, flower) }
   draw_beetle(edit frame, pond)
   for expected in forecasts { draw_label(edit frame, expected) }
-  frame
-}
-
-// The cursor takes only the corners of its tile, which no label uses.
-pub fn draw_with_cursor(attempt: Attempt, cursor: Square) -> Frame {
-  var frame = draw(attempt)
-  stamp(edit frame, cursor, ["┏   ┓", "", "┗   ┛"], palette.ink.on(palette.pollen, bold: true))
   frame
 }
 

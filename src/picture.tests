@@ -1,11 +1,10 @@
 import ./basins
 import ./moves
-import ./plan
 import ./samples { bridge }
 
 // Returns the middle row of the picture after these moves, without its ripples.
 fn middle_row(basin: Str, letters: Str) -> Text {
-  var attempt = Attempt.new(plan.parse(basin))
+  var attempt = Attempt.new(moves.start(basin))
   for move in moves.parse(letters) { attempt.play(move) }
   draw(attempt).text().lines()[1].replace("~", " ")
 }
@@ -34,7 +33,7 @@ test "a flower with no room to land has no forecast" {
 }
 
 test "two flowers afloat are both drawn, and a crease to the north shows its turns" {
-  var attempt = Attempt.new(plan.parse("#A...\n#....\n@B...\n\nA thin E1\nB thick N5"))
+  var attempt = Attempt.new(moves.start("#A...\n#....\n@B...\n\nA thin E1\nB thick N5"))
   for move in moves.parse("NNEWSSE") { attempt.play(move) }
   rows = draw(attempt).text().replace("~", " ").lines().map(row => copy row.trim_end())
   expect rows[1] == "█████(█◦█)     █·A·█────█"
@@ -45,14 +44,14 @@ test "two flowers afloat are both drawn, and a crease to the north shows its tur
 test "every flower afloat is drawn, however many there are" {
   names = "ABCDE".char_list()
   map = names.map(name => "{if name == 'A' { '@' } else { '#' }}{name}..\n").join("")
-  var attempt = Attempt.new(plan.parse(map + names.map(name => "\n{name} thick").join("")))
+  var attempt = Attempt.new(moves.start(map + names.map(name => "\n{name} thick").join("")))
   for move in moves.parse("EWS".repeat(4) + "E") { attempt.play(move) }
   picture = draw(attempt).text()
   expect attempt.pond.dry.is_empty() and names.all(name => picture.contains("·{name}·"))
 }
 
 test "only the end of a long petal is pointed" {
-  var attempt = Attempt.new(plan.parse("@A....\n\nA thin E1 E1"))
+  var attempt = Attempt.new(moves.start("@A....\n\nA thin E1 E1"))
   for move in moves.parse("E.") { attempt.play(move) }
   expect draw(attempt).text().lines()[0].contains("▟███▙▟█▄▖")
 }

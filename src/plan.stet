@@ -1,69 +1,90 @@
-// Reads the plan of a basin. Plans are part of the program, or were written by src/sheet.stet, so a
-// mistake in one is a panic.
+// Writes a design as a plan, and reads one back from text that anyone may have written.
 //
-// A plan starts with a map, in which `.` is water, `#` a stone, `%` reeds, `>` the leaf, `@` the
-// beetle on a stone, and a capital letter a flower on its saucer. After a blank line, each flower
-// has a line such as `A thin W2 E1 E1`, which gives the side and the wet turns of each crease, from
-// the top down. A side that's repeated makes a longer petal.
-import ./flower { Bud, Crease, Paper }
-import ./grid { Side, Square }
-import ./pond { DryFlower, Pond }
-import ./terrain { Ground, Terrain }
-import ./water { Water }
+// A plan starts with a map, which has a Mark's symbol or a flower's capital letter for each square.
+// After a blank line, each flower has a line such as `A thin W2 E1 E1`, which gives the side and
+// the wet turns of each crease, from the top down.
+import ./design { Design }
+import ./draft { DraftBud, DraftCrease, DraftTile, Mark }
+import ./flower { Paper }
+import ./grid { Side }
 
-pub fn parse(plan: Str) -> Pond {
-  (map, folds) = plan.cut_text("\n\n")
-  rows = map.lines().map(line => line.bytes.map(symbol => parse_ground(symbol)))
-  dry = (folds else "").lines().map(line => {
-    bud = parse_bud(line)
-    DryFlower { saucer: locate(map, bud.name), bud: Frozen.of(bud) }
-  })
+// How a text falls short of being a plan. Rows and lines are counted from 1.
+pub type Misprint =
+  | not_text
+  | row_count(Size)
+  | row_length(row: Int, squares: Size)
+  | unknown_symbol(row: Int)
+  | bad_line(Int)
+  | no_line(Char)
+  | two_lines(Char)
+  | no_saucer(Char)
 
-  Pond.new(Water.new(Frozen.of(Terrain { rows })), dry, locate(map, '@'))
-}
-
-fn parse_ground(symbol: u8) -> Ground {
-  match symbol {
-    '.' => :water
-    '#' | '@' => :stone
-    '%' => :reeds
-    '>' => :leaf
-    'A'..='Z' => :saucer
-    else => panic("a map has an unknown symbol")
+// A design has just one plan, so the plan can stand for it.
+pub fn write(made: Design) -> Text {
+  var text = ""
+  for row in made.tiles.chunks(design.width) {
+    for tile in row { text.push_char(tile.symbol()) }
+    text.add("\n")
   }
+
+  text.add("\n")
+  for bud in made.flowers() {
+    text.add("{bud.name} {bud.paper.name}")
+    for crease in bud.creases { text.add(" {crease.side.letter}{crease.turns}") }
+    text.add("\n")
+  }
+
+  text
 }
 
-fn parse_bud(line: Str) -> Bud {
+// Fails with a Misprint, or with a design.Flaw if it's a plan that breaks the workshop's rules.
+pub fn read(contents: [u8]) -> Design {
+  text = contents.utf8() else fail Misprint.not_text
+  Design.of(read_tiles(text, design.width, design.height))
+}
+
+// Reads a plan whose map has this size, without checking the workshop's rules.
+pub fn read_tiles(text: Str, width: Size, height: Size) -> List<DraftTile> {
+  lines = text.trim_end().lines()
+  rows = lines.find_where(line => line.is_blank()) else lines.size
+  if rows != height { fail Misprint.row_count(rows) }
+
+  var flowers = Map<Char, DraftBud>()
+  for index in height + 1..lines.size {
+    bud = read_flower(lines[index]) else fail Misprint.bad_line(index + 1)
+    if flowers.has(bud.name) { fail Misprint.two_lines(bud.name) }
+    flowers[bud.name] = bud
+  }
+
+  var tiles = List<DraftTile>()
+  for index, line in lines[..height] {
+    if line.char_count() != width { fail Misprint.row_length(index + 1, line.char_count()) }
+    for symbol in line.chars { tiles.push(read_tile(symbol, index + 1, flowers)) }
+  }
+
+  for name, _ in flowers {
+    if not tiles.any(tile => tile.is_flower(name)) { fail Misprint.no_saucer(name) }
+  }
+
+  tiles
+}
+
+fn read_tile(symbol: Char, row: Int, flowers: Map<Char, DraftBud>) -> DraftTile {
+  if Mark.all.first_where(mark => mark.symbol == symbol) is some(mark) { return :mark(mark) }
+  if symbol is not 'A'..='Z' { fail Misprint.unknown_symbol(row) }
+  :flower(flowers.get(symbol) else fail Misprint.no_line(symbol))
+}
+
+fn read_flower(line: Str) -> DraftBud? {
   words = line.words().list()
-  paper = Paper.from_name(words[1]) else panic("paper has to be thin or thick")
-  var creases = List<Crease>()
+  [name, paper, ..] = words else return none
+  if name.size != 1 or name[0] is not 'A'..='Z' { return none }
+  var creases = List<DraftCrease>()
   for word in words[2..] {
-    side = Side.from_letter(Char(word[0])) else panic("a side has to be N, E, S or W")
-    reach = creases.count(crease => crease.side == side) + 1
-    creases.push(Crease {
-      side,
-      reach,
-      turns: word[1..].to_int() else panic("a crease needs turns"),
-    })
+    [letter, digit] = word.char_list() else return none
+    side = try Side.from_letter(letter)
+    creases.push(DraftCrease { side, turns: try digit.to_digit(10) })
   }
 
-  Bud { name: Char(line[0]), paper, creases }
-}
-
-fn locate(map: Str, symbol: Char) -> Square {
-  for y, line in map.lines() {
-    if line.char_list().find(symbol) is some(x) { return Square { x, y } }
-  }
-
-  panic("{symbol} isn't on the map")
-}
-
-test "a plan gives the ground, the beetle and each flower's folds" {
-  pond = parse("..%>\n@A.#\n\nA thick W3 E4 E5")
-  expect pond.water.terrain.rows
-    == [[:water, :water, :reeds, :leaf], [:stone, :saucer, :water, :stone]]
-  expect pond.beetle == Square { x: 0, y: 1 } and pond.dry[0].saucer == Square { x: 1, y: 1 }
-  expect pond.dry[0].bud.paper == :thick
-  expect pond.dry[0].bud.creases.map(crease => (crease.side, crease.reach, crease.turns))
-    == [(:west, 1, 3), (:east, 1, 4), (:east, 2, 5)]
+  DraftBud { name: Char(name[0]), paper: try Paper.from_name(paper), creases }
 }

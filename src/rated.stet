@@ -4,8 +4,7 @@ import settings
 import system { FsError }
 import ./basins { Basin }
 import ./design { Design, Flaw }
-import ./plan
-import ./sheet { Misprint }
+import ./plan { Misprint }
 import ./shelf { Taken, Title, Version }
 import ./solver
 
@@ -26,13 +25,13 @@ spec fn has_true_par(basin: Basin) -> Bool { solver.is_par(basin.start(), basin.
 
 pub fn Rated.of(title: Title, made: Design) -> Rated fails Trouble {
   claim if succeeds {
-    result.basin.title == title and result.basin.plan == sheet.write(made)
+    result.basin.title == title and result.basin.plan == plan.write(made)
   }
 
-  claim if fails Trouble.no_way_across { solver.is_hopeless(plan.parse(sheet.write(made))) }
+  claim if fails Trouble.no_way_across { solver.is_hopeless(made.lay_out()) }
 
-  text = sheet.write(made)
-  found = solver.shortest_route(plan.parse(text)) catch solver.TooHard {} { fail Trouble.too_hard }
+  text = plan.write(made)
+  found = solver.shortest_route(made.lay_out()) catch solver.TooHard {} { fail Trouble.too_hard }
   route = found else fail Trouble.no_way_across
   Rated { basin: Frozen.of(Basin { title, tip: "", par: route.size, plan: text }) }
 }

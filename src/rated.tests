@@ -9,7 +9,7 @@ import ./plain { Game }
 
 // Returns one of the fifteen, after some random work on it.
 fn random_design(edit rng: random.Rng) -> Design {
-  var bench = Bench(sheet.read(basins.all[rng.below(10)].plan) catch _ { panic("it's unsound") })
+  var bench = Bench(plan.read(basins.all[rng.below(10)].plan) catch _ { panic("it's unsound") })
   for _ in 0..rng.below(120) {
     side = Side.all[rng.below(4)]
     change: Edit = match rng.below(12) {
@@ -38,14 +38,14 @@ test "a player's basin has the plain model's par, or no way across, and its hint
   var rng = random.new(7), crossed = 0, hopeless = 0
   for _ in 0..120 {
     made = random_design(edit rng)
-    expected = plain.fewest_turns(Game(sheet.write(made)))
+    expected = plain.fewest_turns(Game(plan.write(made)))
     rated = Rated.of("Mine", made) catch trouble {
       expect trouble == :no_way_across and expected is none
       hopeless += 1
       continue
     }
 
-    expect expected == rated.basin.par and sheet.read(rated.basin.plan) == made
+    expect expected == rated.basin.par and plan.read(rated.basin.plan) == made
     var attempt = Attempt.new(rated.basin.start())
     while hint.for_attempt(attempt) is some(:play(move, _)) {
       attempt.play(move)

@@ -1,12 +1,11 @@
 // Says why a move, an edit or a basin is refused. Each reason fits on the line of news.
 import system { FsError }
 import ./app { Alert }
-import ./basins
 import ./bench { EditRefusal }
 import ./design { Flaw }
 import ./pond { MoveRefusal }
 import ./rated { Trouble }
-import ./sheet { Misprint }
+import ./plan { Misprint }
 import ./shelf
 import ./workshop { Setback }
 
@@ -73,8 +72,8 @@ fn for_file(error: FsError) -> Text {
 fn for_misprint(misprint: Misprint) -> Text {
   match misprint {
     :not_text => "Its file isn't UTF-8 text."
-    :row_count(rows) => "The map needs {basins.height} rows and then a blank line, but has {rows}."
-    :row_length(row, squares) => "Row {row} needs {basins.width} squares, but has {squares}."
+    :row_count(rows) => "The map needs {design.height} rows and then a blank line, but has {rows}."
+    :row_length(row, squares) => "Row {row} needs {design.width} squares, but has {squares}."
     :unknown_symbol(row) => "Row {row} has a square that isn't . # % > @ or A to D."
     :bad_line(line) => "Line {line} should be a flower, such as A thin W2 E1."
     :no_line(name) => "{name} is on the map, but its line is missing."

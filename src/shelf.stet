@@ -2,7 +2,7 @@
 import io
 import ./design { Design }
 import ./home
-import ./sheet
+import ./plan
 
 pub const max_title_size = 17
 
@@ -51,15 +51,13 @@ fn bytes_in(folder: io.Folder, title: Str) -> List<u8> {
   folder.read("{title}{ending}", max_file_kilobytes * 1024)
 }
 
-fn read_in(folder: io.Folder, title: Str) -> Design { sheet.read(bytes_in(folder, title)) }
+fn read_in(folder: io.Folder, title: Str) -> Design { plan.read(bytes_in(folder, title)) }
 
 // Returns the basins in the order of their titles, ignoring case.
 pub fn list() -> List<Listed> {
   folder = open() else return []
-  titles_in(folder).map(title => Listed {
-    title,
-    plan: some(sheet.write(read_in(folder, title))) catch _ { none },
-  })
+  titles_in(folder)
+    .map(title => Listed { title, plan: some(plan.write(read_in(folder, title))) catch _ { none } })
 }
 
 pub fn load(title: Title) -> Design { read_in(io.Folder.open_to_read(place()), title) }
@@ -106,8 +104,8 @@ pub fn keep(title: Title, made: Design, agreed: Version?) {
     io.Folder.rename,
   ]
 
-  plan = sheet.write(made)
-  if sheet.read(plan) != made { panic("the basin wouldn't come back as it was made") }
+  text = plan.write(made)
+  if plan.read(text) != made { panic("the basin wouldn't come back as it was made") }
   name = "{title}{ending}"
 
   // A signal that ends the game doesn't stop a save that has begun.
@@ -116,11 +114,11 @@ pub fn keep(title: Title, made: Design, agreed: Version?) {
 
     // Without this, another window could keep a basin between the look and the save.
     _lock = folder.lock()
-    existing = namesake_in(folder, title) else return folder.save_new(name, plan)
+    existing = namesake_in(folder, title) else return folder.save_new(name, text)
     if agreed != existing { fail Taken { by: existing } }
 
     // In this order there's always just one file, and it has the old basin or the new one.
-    folder.save("{existing.title}{ending}", plan)
+    folder.save("{existing.title}{ending}", text)
     if existing.title != title { folder.rename("{existing.title}{ending}", name) }
   })
 }

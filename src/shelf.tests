@@ -23,10 +23,10 @@ test "with nothing kept there are no basins, and looking makes no folder" {
 }
 
 test "a kept basin is a text file, and comes back as it was" {
-  keep("Side Step", sheet.read(side_step), none)
+  keep("Side Step", plan.read(side_step), none)
   expect Fs.files.keys() == [basin_file("Side Step")]
   expect Fs.files.get(basin_file("Side Step")) == side_step.bytes
-  expect load("Side Step") == sheet.read(side_step)
+  expect load("Side Step") == plan.read(side_step)
 }
 
 test "the list is in the order of the titles, ignoring case, and leaves out other endings" {
@@ -48,13 +48,13 @@ test "a file that's wrong is listed with no plan, and doesn't hide the others" {
 test "a basin is replaced only once that's agreed, and takes the new spelling" {
   Fs.ignores_case = each(false, true)
   title: Title = each("Quick", "quick")
-  keep("Quick", sheet.read(side_step), none)
+  keep("Quick", plan.read(side_step), none)
   quick = version("Quick", side_step)
   expect namesake(title) == quick
   other = each<Version?>(none, version("Other", side_step), version("Quick", walled_in))
-  expect keep(title, sheet.read(one_step), other) fails Taken { by: quick }
+  expect keep(title, plan.read(one_step), other) fails Taken { by: quick }
   expect shelved() == [("Quick", side_step)]
-  keep(title, sheet.read(one_step), quick)
+  keep(title, plan.read(one_step), quick)
   expect shelved() == [(title, one_step)]
 }
 
@@ -62,15 +62,15 @@ test "of two files with one title, only the one that was agreed is replaced" {
   for name in ["QUICK", "quick"] { Fs.write_file(basin_file(name), side_step) }
   (upper, lower) = (version("QUICK", side_step), version("quick", side_step))
   expect namesake("Quick") == upper and namesake("quick") == lower
-  expect keep("quick", sheet.read(one_step), upper) fails Taken { by: lower }
-  keep("quick", sheet.read(one_step), lower)
+  expect keep("quick", plan.read(one_step), upper) fails Taken { by: lower }
+  keep("quick", plan.read(one_step), lower)
   expect shelved() == [("QUICK", side_step), ("quick", one_step)]
 }
 
 test "a full disk leaves the old basin just as it was" {
-  keep("Quick", sheet.read(side_step), none)
+  keep("Quick", plan.read(side_step), none)
   Fs.free_bytes = 0
-  expect keep("quick", sheet.read(walled_in), version("Quick", side_step)) fails io.Error {
+  expect keep("quick", plan.read(walled_in), version("Quick", side_step)) fails io.Error {
     reason: :full,
     ..,
   }
@@ -79,10 +79,10 @@ test "a full disk leaves the old basin just as it was" {
 }
 
 test "a power cut at any point of a replacement leaves one whole basin, the new one if it was kept" {
-  keep("Quick", sheet.read(side_step), none)
+  keep("Quick", plan.read(side_step), none)
   Disk.power_loss_after = each(0..20)
   var is_kept = true
-  keep("quick", sheet.read(one_step), version("Quick", side_step)) catch _ { is_kept = false }
+  keep("quick", plan.read(one_step), version("Quick", side_step)) catch _ { is_kept = false }
   Disk.restart(each(0..10))
   expect shelved() == [("quick", one_step)]
     or (not is_kept and (shelved() == [("Quick", side_step)] or shelved() == [("Quick", one_step)]))
@@ -92,31 +92,31 @@ test "of windows that keep one title at once, at most one gets it, whatever fail
   tries: List<(Title, Text)> = [("Mine", side_step), ("mine", one_step), ("Mine", walled_in)]
   var kept = List<Bool>()
   simulate(() => {
-    kept = tasks.map(tries, ((title, plan)) => {
-      keep(title, sheet.read(plan), none) catch _ { return false }
+    kept = tasks.map(tries, ((title, text)) => {
+      keep(title, plan.read(text), none) catch _ { return false }
       true
     })
   })
 
   expect list().size <= 1
-  for at, (title, plan) in tries {
-    if kept[at] { expect shelved() == [(title, plan)] }
+  for at, (title, text) in tries {
+    if kept[at] { expect shelved() == [(title, text)] }
   }
 }
 
 test "of windows that agree to replace one version at once, at most one does, whatever fails" {
-  keep("Mine", sheet.read(side_step), none)
+  keep("Mine", plan.read(side_step), none)
   tries: List<(Title, Text)> = [("Mine", one_step), ("Mine", walled_in)]
   var kept = List<Bool>()
   simulate(() => {
-    kept = tasks.map(tries, ((title, plan)) => {
-      keep(title, sheet.read(plan), version("Mine", side_step)) catch _ { return false }
+    kept = tasks.map(tries, ((title, text)) => {
+      keep(title, plan.read(text), version("Mine", side_step)) catch _ { return false }
       true
     })
   })
 
-  for at, (title, plan) in tries {
-    if kept[at] { expect shelved() == [(title, plan)] }
+  for at, (title, text) in tries {
+    if kept[at] { expect shelved() == [(title, text)] }
   }
 }
 
@@ -125,7 +125,7 @@ test "a basin is kept even if its task has been canceled" {
   tasks.cancel_when(
     () => {
       expect tasks.sleep(1m) == :canceled
-      keep("Mine", sheet.read(side_step), none)
+      keep("Mine", plan.read(side_step), none)
     },
     () => {},
   )

@@ -4,7 +4,7 @@ import ./crossing { Crossing }
 import ./design { Design }
 import ./grid { Side }
 import ./rated { Rated, Trouble }
-import ./sheet
+import ./plan
 
 // Why the player's last key didn't do what it asked. A basin with no par isn't kept or tried.
 pub type Setback = not_edited(EditRefusal) | not_kept(Trouble) | not_tried(Trouble) | save_failed
@@ -71,7 +71,7 @@ pub fn Workshop.start_trial(edit self) {
 
   // A new trial is of the design as it stands, at its start, with nothing to undo.
   claim if old @trial is none and @trial is some(trial) {
-    trial.basin().plan == sheet.write(@bench.made)
+    trial.basin().plan == plan.write(@bench.made)
       and trial.attempt.pond == trial.basin().start()
       and trial.attempt.turns.is_empty()
       and trial.discarded.is_empty()

@@ -1,7 +1,6 @@
 // What the workshop shows, and what each key does there.
 import extra/term_ui as ui
 import ./app { App }
-import ./attempt { Attempt }
 import ./cards
 import ./draft { Mark }
 import ./grid { Side }
@@ -10,15 +9,14 @@ import ./layout
 import ./news
 import ./picture
 import ./plan
-import ./sheet
 
 pub fn show(app: App) {
   workshop = app.workshop else return
   bench = workshop.bench
-  pond = plan.parse(sheet.write(bench.made))
+  pond = bench.made.lay_out()
   layout.show_heading("Workshop", workshop.past.size.with_noun("edit", "edits"))
   layout.show_picture(
-    () => picture.draw_with_cursor(Attempt.new(pond), bench.cursor()),
+    () => picture.draw_with_cursor(pond, bench.cursor()),
     () => {
       cards.show(pond, pond, bench.flower().map(bud => (bud.name, bench.crease)))
       ui.spacer()

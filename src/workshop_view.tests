@@ -7,7 +7,7 @@ import ./window { Window, beside_picture, escape }
 with Env = home_env(), Fs, Disk, FileInfo, FileControl = FakeDisk.new()
 
 fn Window.made(self) -> Text {
-  sheet.write(@app.workshop?.bench.made else panic("it's closed"))
+  plan.write(@app.workshop?.bench.made else panic("it's closed"))
 }
 
 test "the workshop opens on the basin's start, and leaving it returns to the crossing" {

@@ -1,6 +1,6 @@
 import random
+import ./basins
 import ./design { Flaw }
-import ./plan
 import ./samples { one_step, side_step, walled_in }
 
 test "a plan is written just as it was read" {
@@ -89,7 +89,7 @@ test "a damaged plan is refused, or else can be laid out and comes back the same
 
     made = read(contents) catch _ { continue }
     accepted += 1
-    expect read(write(made)) == made and plan.parse(write(made)).dry.size == made.flowers().size
+    expect read(write(made)) == made and made.lay_out().dry.size == made.flowers().size
   }
 
   expect accepted > 500
