@@ -1,5 +1,5 @@
 // The state of the whole game, and what the player can do to it. It knows nothing of the screen.
-import ./basins
+import ./fifteen
 import ./bests { Bests, Course }
 import ./crossing { Choice, Crossing }
 import ./pond { Move }
@@ -49,7 +49,7 @@ pub fn App.resume() -> App {
 
   app.best = best
   app.saved = best
-  for index in 0..basins.all.size {
+  for index in 0..fifteen.all.size {
     if best.get(:built_in(index)) is none {
       app.start_basin(index)
       break
@@ -153,7 +153,7 @@ fn App.start(edit self, take choice: Choice) {
 }
 
 pub fn App.start_basin(edit self, index: Size) {
-  require index < basins.all.size
+  require index < fifteen.all.size
   claim @crossing.current == :built_in(index) and @crossing.attempt.turns.is_empty()
 
   @start(:built_in(index))
@@ -185,7 +185,7 @@ pub fn App.list_basins(edit self) {
     :built_in(index) => index
     :own(rated) => {
       found = own?.value.find_where(listed => listed.title == rated.basin.title)
-      if found is some(index) { basins.all.size + index } else { 0 }
+      if found is some(index) { fifteen.all.size + index } else { 0 }
     }
   }
 
@@ -194,7 +194,7 @@ pub fn App.list_basins(edit self) {
 
 // Returns none in the last of the fifteen, and in a player's basin.
 pub fn App.next_basin(self) -> Size? {
-  if @crossing.current is :built_in(index) and index + 1 < basins.all.size {
+  if @crossing.current is :built_in(index) and index + 1 < fifteen.all.size {
     index + 1
   } else {
     none

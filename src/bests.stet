@@ -1,7 +1,7 @@
 // The player's best crossings, and the file that keeps them between sittings.
 import io
 import json { Json }
-import ./basins
+import ./fifteen
 import ./home
 
 // What a best belongs to: one of the fifteen, by its index, or the plan of a player's basin.
@@ -64,7 +64,7 @@ pub fn save(ours: Bests) -> Bests {
 fn decode(contents: [u8]?) -> Bests {
   saved = json.decode_saved<Bests>(contents else return Bests.new()) catch _ { fail Unreadable {} }
   is_possible = saved.turns_by_basin.all(
-    (index, turns) => index < basins.all.size and turns >= basins.all[index].par
+    (index, turns) => index < fifteen.all.size and turns >= fifteen.all[index].par
   )
   if not is_possible or saved.turns_by_plan.any((_, turns) => turns == 0) { fail Unreadable {} }
   saved

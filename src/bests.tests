@@ -45,11 +45,11 @@ test "a file from before the workshop, which has no plans in it, can be read" {
 test "each basin keeps the fewest turns that were ever saved for it" (saves: List<(u8, u8)>) {
   var scores = List<(Size, Size)>()
   for (basin, extra) in saves {
-    index = Int(basin) % basins.all.size
-    scores.push((index, basins.all[index].par + extra))
+    index = Int(basin) % fifteen.all.size
+    scores.push((index, fifteen.all[index].par + extra))
     kept = save(scored(scores.last_items(1)))
     expect kept == load()
-    for other in 0..basins.all.size {
+    for other in 0..fifteen.all.size {
       expect kept.get(:built_in(other))
         == scores.filter(score => score.0 == other).map(score => score.1).min()
     }
@@ -58,7 +58,7 @@ test "each basin keeps the fewest turns that were ever saved for it" (saves: Lis
 
 test "each plan keeps its own fewest turns, beside the bests that an earlier game saved" {
   Fs.write_file(bests_file, `{"turns_by_basin":[[0,13]]}`)
-  first_fold = basins.all[0].plan
+  first_fold = fifteen.all[0].plan
   for (plan, turns) in [(side_step, 14), (first_fold, 11), (side_step, 12), (side_step, 13)] {
     var ours = Bests.new()
     ours.record(:plan(plan), turns)

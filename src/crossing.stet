@@ -1,6 +1,6 @@
 // The play in one basin: its turns, its restarts and its hints. It knows nothing of bests.
 import ./attempt { Attempt }
-import ./basins { Basin }
+import ./fifteen { BuiltIn }
 import ./hint { Hint }
 import ./pond { Move, MoveRefusal }
 import ./rated { Rated }
@@ -10,9 +10,9 @@ pub type Reply = refused(MoveRefusal) | hint(Hint)
 
 pub type Choice = built_in(index: Size) | own(Rated)
 
-pub fn Choice.basin(self) -> Basin {
+pub fn Choice.basin(self) -> BuiltIn {
   match self {
-    :built_in(index) => basins.all[index]
+    :built_in(index) => fifteen.all[index]
     :own(rated) => rated.basin.value
   }
 }
@@ -30,7 +30,7 @@ pub fn Crossing.new(take current: Choice) -> Crossing {
   Crossing { attempt: Attempt.new(current.basin().start()), current }
 }
 
-pub fn Crossing.basin(self) -> Basin { @current.basin() }
+pub fn Crossing.basin(self) -> BuiltIn { @current.basin() }
 
 pub fn Crossing.is_across(self) -> Bool { @attempt.pond.outcome() is :crossed }
 

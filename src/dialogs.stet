@@ -1,7 +1,7 @@
 // The dialogs that open over a crossing: the rules, and the list of basins.
 import extra/term_ui as ui
 import ./app { App }
-import ./basins
+import ./fifteen
 import ./flower { Paper }
 import ./keyboard
 import ./quitting
@@ -29,7 +29,7 @@ const max_list_rows = 19
 
 pub fn choose_basin(edit app: App, own: Frozen<List<Listed>>?, selected: Size) {
   listed = own else Frozen.of(List<Listed>())
-  built_in = basins.all.size
+  built_in = fifteen.all.size
   count = built_in + listed.value.size
   title = "Basins · {app.best.turns_by_basin.size} of {built_in} crossed"
   ui.dialog("basins", title, width: :fixed(48), gap: 1, () => {
@@ -58,7 +58,7 @@ pub fn choose_basin(edit app: App, own: Frozen<List<Listed>>?, selected: Size) {
 }
 
 fn built_in_row(app: App, index: Size) -> Text {
-  basin = basins.all[index]
+  basin = fifteen.all[index]
   basin_row("{index + 1}.", basin.title, basin.par, app.best.get(:built_in(index)))
 }
 

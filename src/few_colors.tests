@@ -3,7 +3,7 @@ import colors { ColorSupport }
 import extra/tui { Frame, Run, Style }
 import ./app { App }
 import ./attempt { Attempt }
-import ./basins
+import ./fifteen
 import ./moves
 import ./palette
 import ./picture
@@ -30,7 +30,7 @@ fn unseen(frame: Frame, support: ColorSupport) -> Text {
 }
 
 test "in 16 colors, Lily Waltz's first flower can still be seen three turns before it sinks" {
-  var attempt = Attempt.new(basins.all[13].start())
+  var attempt = Attempt.new(fifteen.all[13].start())
   for move in moves.parse("E.....") { attempt.play(move) }
   expect attempt.pond.water.flowers[0].turns_left == 3
   expect unseen(picture.draw(attempt), :ansi16) == ""
@@ -53,7 +53,7 @@ test "a flower of any dye and paper can be seen from dry to sunk" {
 test "the whole screen can be read, all the way across each basin" {
   set_time_limit(120s)
   var window = Window.showing(App.new())
-  window.app.start_basin(each(0..basins.all.size))
+  window.app.start_basin(each(0..fifteen.all.size))
   start = window.app.crossing.attempt.pond
   for move in solver.shortest_route(start) else panic("it can't be crossed") {
     window.app.play(move)
@@ -64,6 +64,7 @@ test "the whole screen can be read, all the way across each basin" {
 
 test "the flowers of a basin keep colors of their own" {
   support: ColorSupport = each(:ansi16, :ansi256)
-  tints = basins.all[each(0..basins.all.size)].start().dry.map(dry => palette.paper(dry.bud.value))
+  tints =
+    fifteen.all[each(0..fifteen.all.size)].start().dry.map(dry => palette.paper(dry.bud.value))
   expect Set.of(tints.map(tint => as_sent(tint.on(tint).color, support))).size == tints.size
 }

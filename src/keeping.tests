@@ -2,7 +2,7 @@
 import random
 import system { FakeDisk }
 import tasks
-import ./basins
+import ./fifteen
 import ./places { basin_file, home_env }
 import ./samples { nearly_too_hard, one_step, side_step, wall_in_keys }
 import ./window { Window, escape, own_rows_on }
@@ -23,7 +23,7 @@ fn cross_quick() -> Window {
 
 test "a kept basin is started, and is there in the next sitting, after the fifteen" {
   _ = cross_quick()
-  expect file("Quick") == basins.all[0].plan.replace("W2", "W1") + "\n"
+  expect file("Quick") == fifteen.all[0].plan.replace("W2", "W1") + "\n"
   var window = Window()
   expect window.heading().contains("1. First Fold") and window.card(0) == "←2 ↑1 ↓1 →1"
   expect window.press("b").contains("0 of 15 crossed")
@@ -158,7 +158,7 @@ test "two windows don't replace each other's basins unasked, and both list them"
   second.press("nYours\r")
   expect first.own_rows() == ["Mine par 11", "Yours"]
     and second.own_rows() == ["Mine", "Yours par 11"]
-  expect file("Mine") == basins.all[0].plan + "\n" and file("Yours") == basins.all[7].plan + "\n"
+  expect file("Mine") == fifteen.all[0].plan + "\n" and file("Yours") == fifteen.all[7].plan + "\n"
   first.pick(17)
   second.pick(16)
   expect first.heading().ends_with("Yours Turn 0 · Par 11")
@@ -262,7 +262,7 @@ test "whatever happens to the file, y replaces just what it held when the questi
     }
 
     expect window.heading() == "Paper Lily Crossing · Mine Turn 0 · Par 10"
-    expect Fs.files.size == 1 and file("Mine") == basins.all[0].plan.replace("W2", "W1") + "\n"
+    expect Fs.files.size == 1 and file("Mine") == fifteen.all[0].plan.replace("W2", "W1") + "\n"
   }
 
   // The runs have to reach the hard cases.

@@ -1,10 +1,10 @@
 import random
-import ./basins
+import ./fifteen
 import ./design { Flaw }
 import ./samples { one_step, side_step, walled_in }
 
 test "a plan is written just as it was read" {
-  text = each(basins.all.map(basin => basin.plan + "\n") + [side_step, walled_in, one_step])
+  text = each(fifteen.all.map(basin => basin.plan + "\n") + [side_step, walled_in, one_step])
   expect write(read(text)) == text
 }
 
@@ -76,7 +76,7 @@ test "a damaged plan is refused, or else can be laid out and comes back the same
   symbols = ".#%>@ABCDENSW0123456 \n\r\t\x00é".bytes
   var rng = random.new(1), accepted = 0
   for _ in 0..30_000 {
-    var contents = copy basins.all[rng.below(basins.all.size)].plan.bytes
+    var contents = copy fifteen.all[rng.below(fifteen.all.size)].plan.bytes
     for _ in 0..=rng.below(3) {
       at = rng.below(contents.size)
       symbol = symbols[rng.below(symbols.size)]

@@ -2,7 +2,7 @@
 import io
 import settings
 import system { FsError }
-import ./basins { Basin }
+import ./fifteen { BuiltIn }
 import ./design { Design, Flaw }
 import ./plan { Misprint }
 import ./shelf { Taken, Title, Version }
@@ -17,11 +17,11 @@ pub type Trouble =
   | no_way_across
   | too_hard
 
-pub type Rated { pub readonly basin: Frozen<Basin> }
+pub type Rated { pub readonly basin: Frozen<BuiltIn> }
   // It can be crossed in its par, and no faster.
   claim has_true_par(@basin.value)
 
-spec fn has_true_par(basin: Basin) -> Bool { solver.is_par(basin.start(), basin.par) }
+spec fn has_true_par(basin: BuiltIn) -> Bool { solver.is_par(basin.start(), basin.par) }
 
 pub fn Rated.of(title: Title, made: Design) -> Rated fails Trouble {
   claim if succeeds {
@@ -33,7 +33,7 @@ pub fn Rated.of(title: Title, made: Design) -> Rated fails Trouble {
   text = plan.write(made)
   found = solver.shortest_route(made.lay_out()) catch solver.TooHard {} { fail Trouble.too_hard }
   route = found else fail Trouble.no_way_across
-  Rated { basin: Frozen.of(Basin { title, tip: "", par: route.size, plan: text }) }
+  Rated { basin: Frozen.of(BuiltIn { title, tip: "", par: route.size, plan: text }) }
 }
 
 pub fn Rated.load(name: Str) -> Rated fails Trouble {

@@ -9,7 +9,7 @@ import ./plain { Game }
 
 // Returns one of the fifteen, after some random work on it.
 fn random_design(edit rng: random.Rng) -> Design {
-  var bench = Bench(plan.read(basins.all[rng.below(10)].plan) catch _ { panic("it's unsound") })
+  var bench = Bench(plan.read(fifteen.all[rng.below(10)].plan) catch _ { panic("it's unsound") })
   for _ in 0..rng.below(120) {
     side = Side.all[rng.below(4)]
     change: Edit = match rng.below(12) {

@@ -5,7 +5,7 @@ import system { FakeDisk }
 import extra/tui { Frame, Style }
 import ./app { App }
 import ./attempt { Attempt }
-import ./basins
+import ./fifteen
 import ./moves
 import ./palette { Tint }
 import ./picture
@@ -29,7 +29,7 @@ type Pair { window: Window, history: List<Game> }
 fn Pair.new(basin: Size) -> Pair {
   var app = App.new()
   app.start_basin(basin)
-  Pair { window: Window.showing(app), history: [Game(basins.all[basin].plan)] }
+  Pair { window: Window.showing(app), history: [Game(fifteen.all[basin].plan)] }
 }
 
 fn Pair.game(self) -> read Game { @history[@history.size - 1] }
@@ -271,13 +271,13 @@ fn news_that_fits(game: Game, room: Int) -> Text {
 }
 
 fn route_across(basin: Size) -> List<u8> {
-  route = solver.shortest_route(basins.all[basin].start()) else panic("it can't be crossed")
+  route = solver.shortest_route(fifteen.all[basin].start()) else panic("it can't be crossed")
   route.map(move => if move is :walk(side) { side.name.upper_ascii()[0] } else { '.' })
 }
 
 test "the screen shows what the model does, all the way across and back by undo" {
   set_time_limit(120s)
-  basin = each(0..basins.all.size)
+  basin = each(0..fifteen.all.size)
   route = route_across(basin)
   var pair = Pair(basin)
   pair.press_and_compare("")
@@ -289,7 +289,7 @@ test "the screen shows what the model does, all the way across and back by undo"
 // The route gets flowers afloat and the beetle onto them, which random keys would seldom do.
 test "the screen shows what the model does when the player strays at any point of the route" {
   set_time_limit(120s)
-  basin = each(0..basins.all.size)
+  basin = each(0..fifteen.all.size)
   var pair = Pair(basin), rng = random.new(u64(basin))
   for letter in route_across(basin) {
     turns = pair.history.size
@@ -314,7 +314,7 @@ fn expect_countdowns(attempt: Attempt, game: Game) {
 
 test "in every position that a player can reach, the map shows each crease that's counting down" {
   set_time_limit(120s)
-  basin = basins.all[each(0..basins.all.size)]
+  basin = fifteen.all[each(0..fifteen.all.size)]
   var seen = Set.of([basin.start()])
   var pending: List<(Pond, Game)> = [(basin.start(), Game(basin.plan))]
   while pending.pop() is some((pond, game)) {
@@ -343,7 +343,7 @@ fn each_turn(edit app: App, game: Game, edit seen: Set<Pond>, check: fn(App, Gam
 
 test "on every turn that a player can play, the news gives each shove, sinking and warning" {
   set_time_limit(120s)
-  var pair = Pair(each(0..basins.all.size)), seen = Set<Pond>(), heard = Set<List<Text>>()
+  var pair = Pair(each(0..fifteen.all.size)), seen = Set<Pond>(), heard = Set<List<Text>>()
   each_turn(edit pair.window.app, pair.history[0], edit seen, (app, game) => {
     // Most turns have the same to tell as an earlier one, and drawing them all would be slow.
     if not heard.add(warnings(game) + game.model.news) { return }

@@ -1,4 +1,4 @@
-import ./basins
+import ./fifteen
 import ./moves
 import ./samples { bridge }
 
@@ -33,7 +33,7 @@ test "a search that's too small says so, and any other gives the full answer" {
 
 // With no leaf to find, a search visits every position that there is.
 test "the search has room for every position of any of the fifteen, ten times over" {
-  start = moves.after(basins.all[each(0..basins.all.size)].plan.replace(">", "#"), "")
+  start = moves.after(fifteen.all[each(0..fifteen.all.size)].plan.replace(">", "#"), "")
   var seen = Set<Pond>()
   expect search(start, edit seen, max_positions / 10) is none
 }

@@ -1,6 +1,6 @@
 // Copies files into the folder of basins, and plays them from the list.
 import system { FakeDisk }
-import ./basins
+import ./fifteen
 import ./places { basin_file, basins_folder, home_env }
 import ./samples { busy, hard_after_a_slip, one_step, side_step, walled_in }
 import ./window { Window, escape }
@@ -181,7 +181,7 @@ test "a best belongs to the map and the flowers, and not to the title or the fil
 }
 
 test "a copy of one of the fifteen has its own best, and doesn't count as crossed" {
-  copy_in("Copy", basins.all[0].plan)
+  copy_in("Copy", fifteen.all[0].plan)
   var window = Window()
   window.pick(16)
   window.press("dd  ddddddd")

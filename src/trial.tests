@@ -1,6 +1,6 @@
 // Tries basins from the workshop, by its keys.
 import system { FakeDisk }
-import ./basins
+import ./fifteen
 import ./places { basin_file, bests_file, home_env }
 import ./samples { nearly_too_hard, wall_in_keys }
 import ./window { Window, escape }
@@ -127,7 +127,7 @@ test "a trial's screen is the kept basin's, key for key, even if that's titled T
   set_time_limit(120s)
   strokes = ["d", "ddd", "w", "a", "s", " ", "u", "\x7f", "r", "h", "?", "rdd ddddddd"]
   var tried = Window(), kept = Window()
-  Fs.write_file(basin_file("Trial"), basins.all[0].plan.replace("W2", "W1"))
+  Fs.write_file(basin_file("Trial"), fifteen.all[0].plan.replace("W2", "W1"))
   tried.press("edd1t")
   kept.pick(16)
   for choice in choices {
@@ -193,7 +193,7 @@ test "the warning about unreadable bests waits behind a trial, until the crossin
 }
 
 test "a trial doesn't give its par to the same basin in the list" {
-  Fs.write_file(basin_file("Quick"), basins.all[0].plan.replace("W2", "W1"))
+  Fs.write_file(basin_file("Quick"), fifteen.all[0].plan.replace("W2", "W1"))
   var window = Window()
   window.press("edd1teu")
   window.press(escape)

@@ -1,5 +1,5 @@
 import system { FakeDisk }
-import ./basins
+import ./fifteen
 import ./bests
 import ./grid { Square }
 import ./places { home_env }
@@ -104,10 +104,10 @@ test "Enter goes on only from a basin that's been crossed" {
 }
 
 test "any basin can be picked from the list, and fits on the screen" {
-  index = each(0..basins.all.size)
+  index = each(0..fifteen.all.size)
   var window = Window()
   screen = window.pick(index + 1)
-  expect screen.contains("{index + 1}. {basins.all[index].title}") and not screen.contains("…")
+  expect screen.contains("{index + 1}. {fifteen.all[index].title}") and not screen.contains("…")
 }
 
 test "the beetle stays put while the list is open, and Esc goes back to it" {
@@ -230,7 +230,7 @@ test "a player who follows the hints crosses every basin in its par" {
   set_time_limit(120s)
   keys = [("north", "w"), ("east", "d"), ("south", "s"), ("west", "a"), ("wait", " ")]
   var window = Window()
-  for basin in basins.all {
+  for basin in fifteen.all {
     for _ in 0..basin.par {
       advice = news_on(window.press("h"))
       (_, key) =
@@ -240,7 +240,7 @@ test "a player who follows the hints crosses every basin in its par" {
 
     screen = window.press("")
     expect screen.contains("Across in {basin.par} turns! That can't be beaten.")
-    expect screen.contains("Press Enter for your scores.") == (basins.all.last() == basin)
+    expect screen.contains("Press Enter for your scores.") == (fifteen.all.last() == basin)
     window.press("\r")
   }
 
@@ -254,7 +254,7 @@ test "whatever keys are pressed, the beetle is somewhere it could be" (
   set_time_limit(120s)
   keys = "wwaassdddddd   urhb?\r\r\x1b"
   var window = Window()
-  window.app.start_basin(Int(basin) % basins.all.size)
+  window.app.start_basin(Int(basin) % fifteen.all.size)
   for choice in choices {
     at = Int(choice) % keys.size
     window.press(keys[at..at + 1])
@@ -267,13 +267,13 @@ test "whatever keys are pressed, the beetle is somewhere it could be" (
 
 test "a sitting opens on the first basin that has no best, or on the first if they all have one" {
   (lacking, opened) = each<(List<Int>, Int)>(([0], 0), ([3, 9], 3), ([14], 14), ([], 0))
-  for index, basin in basins.all {
+  for index, basin in fifteen.all {
     if not lacking.has(index) { _ = bests.save(scored([(index, basin.par)])) }
   }
 
   var window = Window()
   expect window.app.crossing.current == :built_in(opened)
-    and window.app.crossing.attempt.pond == basins.all[opened].start()
+    and window.app.crossing.attempt.pond == fifteen.all[opened].start()
   expect news_on(window.press("u")) == "" and window.app == App.resume()
 }
 

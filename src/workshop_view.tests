@@ -1,6 +1,6 @@
 // Works in the workshop by its keys.
 import system { FakeDisk }
-import ./basins
+import ./fifteen
 import ./places { home_env }
 import ./window { Window, beside_picture, escape }
 
@@ -22,11 +22,11 @@ test "the workshop opens on the basin's start, and leaving it returns to the cro
 }
 
 test "each of the fifteen is drawn as in play, with the cursor and all of the keys" {
-  index = each(0..basins.all.size)
+  index = each(0..fifteen.all.size)
   var window = Window()
   played = window.pick(index + 1)
   screen = window.press("e")
-  expect played.contains("e workshop") and window.made() == basins.all[index].plan + "\n"
+  expect played.contains("e workshop") and window.made() == fifteen.all[index].plan + "\n"
   var changed = List<Char>()
   for row in 1..=21 {
     before = played.lines()[row].pad_end(80).char_list()
@@ -97,7 +97,7 @@ test "an edit that breaks a rule is refused with the reason, and leaves nothing 
   var window = Window()
   crossing = window.pick(number)
   window.press("e" + keys)
-  expect window.news() == reason and window.made() == basins.all[number - 1].plan + "\n"
+  expect window.news() == reason and window.made() == fifteen.all[number - 1].plan + "\n"
   expect window.press(escape) == crossing
 }
 
@@ -129,7 +129,7 @@ test "whatever keys are pressed, u takes the edits back one by one, and the cros
   set_time_limit(120s)
   keys = "wasdddd.#%>@fffpx\t++NESW12345uu rhbe"
   var window = Window()
-  window.pick(Int(basin) % basins.all.size + 1)
+  window.pick(Int(basin) % fifteen.all.size + 1)
   window.press("drd ")
   crossing = window.app
   window.press("e")

@@ -4,16 +4,16 @@ import ./plan
 import ./pond { Pond }
 
 // `par` is the fewest turns that a crossing can take.
-pub data Basin { title: Text, tip: Text, par: Int, plan: Text }
+pub data BuiltIn { title: Text, tip: Text, par: Int, plan: Text }
 
-pub fn Basin.design(self) -> Design {
+pub fn BuiltIn.design(self) -> Design {
   plan.read(@plan) catch _ { panic("a basin breaks the workshop's rules") }
 }
 
-pub fn Basin.start(self) -> Pond { @design().lay_out() }
+pub fn BuiltIn.start(self) -> Pond { @design().lay_out() }
 
-pub const all: List<Basin> = [
-  Basin {
+pub const all: List<BuiltIn> = [
+  BuiltIn {
     title: "First Fold",
     tip: "Walk into the saucer to tip its flower. Wait for the petals, then cross to the leaf.",
     par: 11,
@@ -29,7 +29,7 @@ pub const all: List<Basin> = [
       A thin W2 N1 S1 E1
       """,
   },
-  Basin {
+  BuiltIn {
     title: "Which Way?",
     tip: "A flower is tipped the way you walk, but its folds always face the same way.",
     par: 19,
@@ -46,7 +46,7 @@ pub const all: List<Basin> = [
       B thin N2 E1 E1 W2
       """,
   },
-  Basin {
+  BuiltIn {
     title: "Thick and Thin",
     tip: "Thick paper opens slowly and lasts. Thin paper is quick, and soon sinks.",
     par: 20,
@@ -63,7 +63,7 @@ pub const all: List<Basin> = [
       B thick S5 E3 E3 N3
       """,
   },
-  Basin {
+  BuiltIn {
     title: "A Gentle Shove",
     tip: "An opening petal pushes a floating flower along. A long petal pushes twice.",
     par: 15,
@@ -80,7 +80,7 @@ pub const all: List<Basin> = [
       B thin W1 N2 N1 S1
       """,
   },
-  Basin {
+  BuiltIn {
     title: "The Ferry",
     tip: "If the flower that you're on is shoved, you ride along with it.",
     par: 15,
@@ -97,7 +97,7 @@ pub const all: List<Basin> = [
       B thick N3 S3 S3 E4
       """,
   },
-  Basin {
+  BuiltIn {
     title: "Push and Shove",
     tip: "Two flowers can each push the other. Read the order of their folds.",
     par: 14,
@@ -114,7 +114,7 @@ pub const all: List<Basin> = [
       B thick W3 N3 N3 E5
       """,
   },
-  Basin {
+  BuiltIn {
     title: "Elbow Room",
     tip: "A petal with no room waits, and so do all the petals under it.",
     par: 19,
@@ -131,7 +131,7 @@ pub const all: List<Basin> = [
       B thick S3 W3 N5 E5
       """,
   },
-  Basin {
+  BuiltIn {
     title: "Stepping Out",
     tip: "There's no going back for a saucer once the bridge to it has sunk.",
     par: 11,
@@ -149,7 +149,7 @@ pub const all: List<Basin> = [
       C thin E1 E1 W1 W1
       """,
   },
-  Basin {
+  BuiltIn {
     title: "Long Way Round",
     tip: "Not every flower is for walking on straight away.",
     par: 17,
@@ -167,7 +167,7 @@ pub const all: List<Basin> = [
       C thin W1 N1 N2 S1
       """,
   },
-  Basin {
+  BuiltIn {
     title: "Crosscurrents",
     tip: "Where you stand when a shove comes decides where you end up.",
     par: 18,
@@ -185,7 +185,7 @@ pub const all: List<Basin> = [
       C thin W1 E1
       """,
   },
-  Basin {
+  BuiltIn {
     title: "Slow Boat",
     tip: "Thick paper lasts long enough for a slow ride.",
     par: 25,
@@ -203,7 +203,7 @@ pub const all: List<Basin> = [
       C thin N1 E1 S1 W1
       """,
   },
-  Basin {
+  BuiltIn {
     title: "Double Back",
     tip: "The way forward may begin with a step back.",
     par: 22,
@@ -221,7 +221,7 @@ pub const all: List<Basin> = [
       C thick N3 N3 E3
       """,
   },
-  Basin {
+  BuiltIn {
     title: "Full Bloom",
     tip: "Four flowers share the water. Watch whose petal opens first.",
     par: 16,
@@ -240,7 +240,7 @@ pub const all: List<Basin> = [
       D thin W1 E2 S1 S2
       """,
   },
-  Basin {
+  BuiltIn {
     title: "Lily Waltz",
     tip: "Let the flowers pass you from one to the next.",
     par: 23,
@@ -259,7 +259,7 @@ pub const all: List<Basin> = [
       D thin W1 N1 S2
       """,
   },
-  Basin {
+  BuiltIn {
     title: "The Far Rim",
     tip: "Use all that you know about paper.",
     par: 25,
