@@ -1,10 +1,9 @@
 // The state of the whole game, and what the player can do to it. It knows nothing of the screen.
+import ./basin { Basin, BasinId, Trouble }
+import ./bests { Bests }
+import ./crossing { Crossing }
 import ./fifteen
-import ./bests { Bests, Course }
-import ./crossing { Choice, Crossing }
 import ./pond { Move }
-import ./rated { Rated, Trouble }
-import ./plan
 import ./shelf { Listed, Taken, Title, Version }
 import ./workshop { Workshop }
 
@@ -37,7 +36,7 @@ pub type App {
   pub workshop: Workshop? = none,
 }
 
-pub fn App.new() -> App { App { crossing: Crossing(:built_in(0)) } }
+pub fn App.new() -> App { App { crossing: Crossing(Frozen.of(Basin.built_in(0))) } }
 
 // Begins a sitting with the saved bests, on the first basin that has none.
 pub fn App.resume() -> App {
@@ -80,13 +79,6 @@ pub fn App.in_play(self) -> edit Crossing {
   }
 }
 
-fn App.course(self) -> Course {
-  match @crossing.current {
-    :built_in(index) => :built_in(index)
-    :own(rated) => :plan(rated.basin.plan)
-  }
-}
-
 // Returns true if this move reached the leaf, other than in a trial.
 pub fn App.play(edit self, move: Move) -> ignorable Bool {
   claim @in_play().follows_move((old self).in_play(), move)
@@ -97,18 +89,18 @@ pub fn App.play(edit self, move: Move) -> ignorable Bool {
     == (not (old self).is_in_trial()
       and (old @crossing.attempt.pond).allows(move)
       and @crossing.attempt.pond.outcome() is :crossed)
-  claim every course: Course {
-    was = (old @best).get(course)
+  claim every id: BasinId {
+    was = (old @best).get(id)
     is_new_best = result
-      and course == @course()
+      and id == @crossing.basin.id
       and not (was is some(turns) and turns <= @crossing.attempt.turns.size)
-    @best.get(course) == if is_new_best { some(@crossing.attempt.turns.size) } else { was }
+    @best.get(id) == if is_new_best { some(@crossing.attempt.turns.size) } else { was }
   }
 
   is_across = @in_play().play(move)
   @clear_alert()
   if not is_across or @is_in_trial() { return false }
-  @best.record(@course(), @crossing.attempt.turns.size)
+  @best.record(@crossing.basin.id, @crossing.attempt.turns.size)
   true
 }
 
@@ -144,24 +136,22 @@ pub fn App.save_bests(edit self) {
   @best = @saved
 }
 
-pub fn App.is_best_saved(self) -> Bool { @saved.get(@course()) == @best.get(@course()) }
+pub fn App.is_best_saved(self) -> Bool {
+  @saved.get(@crossing.basin.id) == @best.get(@crossing.basin.id)
+}
 
-fn App.start(edit self, take choice: Choice) {
-  @crossing.start(choice)
+fn App.start(edit self, take basin: Basin) {
+  if basin.id is :own(plan) { @pars[plan] = basin.par }
+  @crossing.start(Frozen.of(basin))
   @alert = none
   @dialog = none
 }
 
 pub fn App.start_basin(edit self, index: Size) {
   require index < fifteen.all.size
-  claim @crossing.current == :built_in(index) and @crossing.attempt.turns.is_empty()
+  claim @crossing.basin.id == :built_in(index) and @crossing.attempt.turns.is_empty()
 
-  @start(:built_in(index))
-}
-
-fn App.start_own(edit self, take rated: Rated) {
-  @pars[rated.basin.plan] = rated.basin.par
-  @start(:own(rated))
+  @start(Basin.built_in(index))
 }
 
 // Starts the player's basin that's listed under this title, or else says why it can't.
@@ -170,21 +160,21 @@ pub fn App.pick_own(edit self, title: Str) {
   claim @best == old @best
   claim @alert is none or @crossing == old @crossing
 
-  rated = Rated.load(title) catch trouble {
+  basin = Basin.load(title) catch trouble {
     @alert = :not_picked(title, trouble)
     @dialog = none
     return
   }
 
-  @start_own(rated)
+  @start(basin)
 }
 
 pub fn App.list_basins(edit self) {
   own = some(Frozen.of(shelf.list())) catch _ { none }
-  selected = match @crossing.current {
+  selected = match @crossing.basin.id {
     :built_in(index) => index
-    :own(rated) => {
-      found = own?.value.find_where(listed => listed.title == rated.basin.title)
+    :own(_) => {
+      found = own?.value.find_where(listed => listed.title == @crossing.basin.title)
       if found is some(index) { fifteen.all.size + index } else { 0 }
     }
   }
@@ -194,7 +184,7 @@ pub fn App.list_basins(edit self) {
 
 // Returns none in the last of the fifteen, and in a player's basin.
 pub fn App.next_basin(self) -> Size? {
-  if @crossing.current is :built_in(index) and index + 1 < fifteen.all.size {
+  if @crossing.basin.id is :built_in(index) and index + 1 < fifteen.all.size {
     index + 1
   } else {
     none
@@ -207,7 +197,7 @@ pub fn App.go_on(edit self) {
   if @next_basin() is some(index) { @start_basin(index) } else { @list_basins() }
 }
 
-pub fn App.open_workshop(edit self) { @workshop = Workshop(@crossing.basin().design()) }
+pub fn App.open_workshop(edit self) { @workshop = Workshop(@crossing.basin.design) }
 
 pub fn App.has_edits(self) -> Bool { @workshop is some(workshop) and not workshop.past.is_empty() }
 
@@ -241,7 +231,7 @@ pub fn App.keep(edit self, title: Title, agreed: Version?) {
 
   edit workshop = @workshop else return
   @dialog = none
-  rated = Rated.keep(title, workshop.bench.made, agreed) catch e {
+  basin = Basin.keep(title, workshop.bench.made, agreed) catch e {
     match e {
       Taken(taken) => @dialog = :replace(title, existing: taken.by, has_changed: agreed is not none)
       Trouble(trouble) => workshop.setback = :not_kept(trouble)
@@ -252,5 +242,5 @@ pub fn App.keep(edit self, title: Title, agreed: Version?) {
   }
 
   @workshop = none
-  @start_own(rated)
+  @start(basin)
 }

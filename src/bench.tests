@@ -1,5 +1,5 @@
-import ./samples { side_step }
 import ./plan
+import ./samples { side_step }
 
 // The beetle is at (0, 2), A at (2, 2), B at (6, 3) and the leaf at (6, 6).
 fn bench_at(x: Int, y: Int, text: Str = side_step) -> Bench {

@@ -1,11 +1,9 @@
 // The player's best crossings, and the file that keeps them between sittings.
 import io
 import json { Json }
+import ./basin { BasinId }
 import ./fifteen
 import ./home
-
-// What a best belongs to: one of the fifteen, by its index, or the plan of a player's basin.
-pub type Course = built_in(Size) | plan(Text)
 
 // The fewest turns in which the player has crossed each basin.
 pub data Bests { turns_by_basin: Map<Size, Size>, turns_by_plan: Map<Text, Size> = Map() }
@@ -13,18 +11,18 @@ Bests is Json { is_saved = true }
 
 pub fn Bests.new() -> Bests { Bests { turns_by_basin: Map() } }
 
-pub fn Bests.get(self, course: Course) -> Size? {
-  match course {
+pub fn Bests.get(self, id: BasinId) -> Size? {
+  match id {
     :built_in(index) => @turns_by_basin.get(index)
-    :plan(text) => @turns_by_plan.get(text)
+    :own(plan) => @turns_by_plan.get(plan)
   }
 }
 
-pub fn Bests.record(edit self, course: Course, turns: Size) {
-  best = min(turns, @get(course) else turns)
-  match course {
+pub fn Bests.record(edit self, id: BasinId, turns: Size) {
+  best = min(turns, @get(id) else turns)
+  match id {
     :built_in(index) => @turns_by_basin[index] = best
-    :plan(text) => @turns_by_plan[text] = best
+    :own(plan) => @turns_by_plan[plan] = best
   }
 }
 
@@ -81,9 +79,9 @@ fn add_to_file(had: [u8]?, ours: Bests) -> List<u8> {
 
   // Each basin gets the better of its saved best and ours, so no saved best is lost or gets worse.
   claim if succeeds and decode(had) returns was and decode(result) returns now {
-    every course: Course {
-      now.get(course) == better(was.get(course), ours.get(course))
-        and if was.get(course) is some(turns) { now.get(course) is some(best) and best <= turns }
+    every id: BasinId {
+      now.get(id) == better(was.get(id), ours.get(id))
+        and if was.get(id) is some(turns) { now.get(id) is some(best) and best <= turns }
     }
   }
 
@@ -91,9 +89,7 @@ fn add_to_file(had: [u8]?, ours: Bests) -> List<u8> {
 }
 
 fn merge(theirs: Bests, ours: Bests) -> Bests {
-  claim every course: Course {
-    result.get(course) == better(theirs.get(course), ours.get(course))
-  }
+  claim every id: BasinId { result.get(id) == better(theirs.get(id), ours.get(id)) }
 
   Bests {
     turns_by_basin: keep_fewer(theirs.turns_by_basin, ours.turns_by_basin),

@@ -32,7 +32,7 @@ test "with no home at all, nothing is read or written" {
 test "the file has the fifteen's bests by index, and those in players' basins by plan" {
   contents = `{"turns_by_basin":[[0,13]],"turns_by_plan":{"@>\n":2}}`
   var ours = scored([(0, 13)])
-  ours.record(:plan("@>\n"), 2)
+  ours.record(:own("@>\n"), 2)
   _ = save(ours)
   expect Fs.files.get(bests_file) == contents.bytes and load() == ours
 }
@@ -61,13 +61,13 @@ test "each plan keeps its own fewest turns, beside the bests that an earlier gam
   first_fold = fifteen.all[0].plan
   for (plan, turns) in [(side_step, 14), (first_fold, 11), (side_step, 12), (side_step, 13)] {
     var ours = Bests.new()
-    ours.record(:plan(plan), turns)
+    ours.record(:own(plan), turns)
     _ = save(ours)
   }
 
   kept = load()
-  expect kept.get(:plan(side_step)) == 12 and kept.get(:plan(first_fold)) == 11
-  expect kept.get(:plan(one_step)) is none and kept.turns_by_basin == Map.of_pairs([(0, 13)])
+  expect kept.get(:own(side_step)) == 12 and kept.get(:own(first_fold)) == 11
+  expect kept.get(:own(one_step)) is none and kept.turns_by_basin == Map.of_pairs([(0, 13)])
 }
 
 test "what can't be read is never written over" {

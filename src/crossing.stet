@@ -1,43 +1,31 @@
 // The play in one basin: its turns, its restarts and its hints. It knows nothing of bests.
 import ./attempt { Attempt }
-import ./fifteen { BuiltIn }
+import ./basin { Basin }
 import ./hint { Hint }
 import ./pond { Move, MoveRefusal }
-import ./rated { Rated }
 
 // The answer to the player's last key, if that didn't change the pond.
 pub type Reply = refused(MoveRefusal) | hint(Hint)
 
-pub type Choice = built_in(index: Size) | own(Rated)
-
-pub fn Choice.basin(self) -> BuiltIn {
-  match self {
-    :built_in(index) => fifteen.all[index]
-    :own(rated) => rated.basin.value
-  }
-}
-
+// The large parts are frozen, since the App is copied at every key.
 pub type Crossing {
-  pub readonly current: Choice,
+  pub readonly basin: Frozen<Basin>,
   pub readonly attempt: Attempt,
-  // The attempts that restarts have thrown away in this basin, oldest first. They're frozen since
-  // the App is copied at every key.
+  // The attempts that restarts have thrown away in this basin, oldest first.
   pub readonly discarded: List<Frozen<Attempt>> = [],
   pub readonly reply: Reply? = none,
 }
 
-pub fn Crossing.new(take current: Choice) -> Crossing {
-  Crossing { attempt: Attempt.new(current.basin().start()), current }
+pub fn Crossing.new(take basin: Frozen<Basin>) -> Crossing {
+  Crossing { attempt: Attempt.new(basin.value.start()), basin }
 }
-
-pub fn Crossing.basin(self) -> BuiltIn { @current.basin() }
 
 pub fn Crossing.is_across(self) -> Bool { @attempt.pond.outcome() is :crossed }
 
 // The player's move is one turn by the pond's rules, or else changes nothing in the basin.
 pub spec fn Crossing.follows_move(self, earlier: Crossing, move: Move) -> Bool {
   was = earlier.attempt
-  @current == earlier.current
+  @basin == earlier.basin
     and @discarded == earlier.discarded
     and if was.pond.allows(move) {
       @attempt.pond.follows_move(was.pond, move) and @attempt.goes_on_from(was)
@@ -88,10 +76,10 @@ pub fn Crossing.ask_for_hint(edit self) {
 }
 
 // Starting the current basin is a restart, which can be undone.
-pub fn Crossing.start(edit self, take choice: Choice) {
-  claim @current == choice and @attempt.turns.is_empty()
-  claim @attempt.pond == choice.basin().start()
-  claim if choice != old @current {
+pub fn Crossing.start(edit self, take basin: Frozen<Basin>) {
+  claim @basin == basin and @attempt.turns.is_empty()
+  claim @attempt.pond == basin.value.start()
+  claim if basin != old @basin {
     @discarded.is_empty()
   } else if (old @attempt).turns.is_empty() {
     @discarded == old @discarded
@@ -99,18 +87,18 @@ pub fn Crossing.start(edit self, take choice: Choice) {
     @discarded == old @discarded + [Frozen.of(old @attempt)]
   }
 
-  left = replace(edit @attempt, Attempt.new(choice.basin().start()))
-  if choice != @current {
+  left = replace(edit @attempt, Attempt.new(basin.value.start()))
+  if basin != @basin {
     @discarded.clear()
   } else if not left.turns.is_empty() {
     @discarded.push(Frozen.of(left))
   }
 
-  @current = choice
+  @basin = basin
   @reply = none
 }
 
-pub fn Crossing.restart(edit self) { @start(@current) }
+pub fn Crossing.restart(edit self) { @start(@basin) }
 
 fn restart_and_undo(take crossing: Crossing) -> Crossing {
   crossing.restart()

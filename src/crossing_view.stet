@@ -13,8 +13,8 @@ import ./pond { Move }
 
 pub fn show(app: App) {
   crossing = app.in_play()
-  basin = crossing.basin()
-  number = if crossing.current is :built_in(index) { "{index + 1}. " } else { "" }
+  basin = crossing.basin.value
+  number = if basin.id is :built_in(index) { "{index + 1}. " } else { "" }
   layout.show_heading(
     "{number}{basin.title}",
     "Turn {crossing.attempt.turns.size} · Par {basin.par}",

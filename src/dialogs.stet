@@ -64,7 +64,7 @@ fn built_in_row(app: App, index: Size) -> Text {
 
 fn own_row(app: App, listed: Listed) -> Text {
   plan = listed.plan else return basin_row("", listed.title, none, none)
-  basin_row("", listed.title, app.pars.get(plan), app.best.get(:plan(plan)))
+  basin_row("", listed.title, app.pars.get(plan), app.best.get(:own(plan)))
 }
 
 fn basin_row(number: Str, title: Str, par: Int?, best: Size?) -> Text {

@@ -3,6 +3,7 @@ import colors { ColorSupport }
 import extra/tui { Frame, Run, Style }
 import ./app { App }
 import ./attempt { Attempt }
+import ./basin { Basin }
 import ./fifteen
 import ./moves
 import ./palette
@@ -30,7 +31,7 @@ fn unseen(frame: Frame, support: ColorSupport) -> Text {
 }
 
 test "in 16 colors, Lily Waltz's first flower can still be seen three turns before it sinks" {
-  var attempt = Attempt.new(fifteen.all[13].start())
+  var attempt = Attempt.new(Basin.built_in(13).start())
   for move in moves.parse("E.....") { attempt.play(move) }
   expect attempt.pond.water.flowers[0].turns_left == 3
   expect unseen(picture.draw(attempt), :ansi16) == ""
@@ -65,6 +66,6 @@ test "the whole screen can be read, all the way across each basin" {
 test "the flowers of a basin keep colors of their own" {
   support: ColorSupport = each(:ansi16, :ansi256)
   tints =
-    fifteen.all[each(0..fifteen.all.size)].start().dry.map(dry => palette.paper(dry.bud.value))
+    Basin.built_in(each(0..fifteen.all.size)).start().dry.map(dry => palette.paper(dry.bud.value))
   expect Set.of(tints.map(tint => as_sent(tint.on(tint).color, support))).size == tints.size
 }

@@ -1,16 +1,7 @@
 // The basins to cross, in the order in which they teach the game. src/plan.stet explains a plan.
-import ./design { Design }
-import ./plan
-import ./pond { Pond }
 
 // `par` is the fewest turns that a crossing can take.
 pub data BuiltIn { title: Text, tip: Text, par: Int, plan: Text }
-
-pub fn BuiltIn.design(self) -> Design {
-  plan.read(@plan) catch _ { panic("a basin breaks the workshop's rules") }
-}
-
-pub fn BuiltIn.start(self) -> Pond { @design().lay_out() }
 
 pub const all: List<BuiltIn> = [
   BuiltIn {

@@ -1,9 +1,11 @@
+import ./basin { Basin }
+import ./design
 import ./palette
 import ./plain { Game }
 import ./solver
 
 test "every basin can be crossed in its par, and no faster" {
-  basin = all[each(0..all.size)]
+  basin = Basin.built_in(each(0..all.size))
   var pond = basin.start()
   route = solver.shortest_route(pond) else panic("{basin.title} can't be crossed")
   expect route.size == basin.par
@@ -12,7 +14,7 @@ test "every basin can be crossed in its par, and no faster" {
 }
 
 test "every basin is the same size, and has a flower on each saucer" {
-  pond = all[each(0..all.size)].start()
+  pond = Basin.built_in(each(0..all.size)).start()
   rows = pond.water.terrain.rows
   expect rows.size == design.height and rows.all(row => row.size == design.width)
   expect rows.sum(row => row.count(ground => ground is :saucer)) == pond.dry.size
@@ -21,13 +23,13 @@ test "every basin is the same size, and has a flower on each saucer" {
 
 // A crease's label has only its color to say whose it is.
 test "no two flowers in a basin have the same color" {
-  dry = all[each(0..all.size)].start().dry
+  dry = Basin.built_in(each(0..all.size)).start().dry
   expect Set.of(dry.map(flower => palette.paper(flower.bud.value))).size == dry.size
 }
 
 test "after the first three basins, the shortest way across takes a shove" {
   index = each(0..all.size)
-  var pond = all[index].start(), shoves = 0
+  var pond = Basin.built_in(index).start(), shoves = 0
   for move in solver.shortest_route(pond) else panic("it can't be crossed") {
     shoves += pond.play(move).count(event => event is :shoved(_, _, _))
   }

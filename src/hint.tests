@@ -1,3 +1,4 @@
+import ./basin { Basin }
 import ./fifteen
 import ./moves
 import ./samples { bridge }
@@ -35,7 +36,7 @@ test "hints lead across any basin, from wherever the player has wandered" (
   choice: u8,
 ) {
   set_time_limit(120s)
-  var attempt = Attempt.new(fifteen.all[Int(choice) % fifteen.all.size].start())
+  var attempt = Attempt.new(Basin.built_in(Int(choice) % fifteen.all.size).start())
   for move in wandering {
     attempt.play(move) catch _ {}
   }

@@ -64,7 +64,7 @@ fn advise(given: Hint) -> Text {
 
 fn praise(app: App) -> News {
   turns = app.in_play().attempt.turns.size
-  par = app.in_play().basin().par
+  par = app.in_play().basin.par
   (remark, mood) = if not app.is_in_trial() and not app.is_best_saved() {
     (best_not_saved, Mood.warning)
   } else if turns == par {

@@ -1,4 +1,4 @@
-import ./fifteen
+import ./basin { Basin }
 import ./moves
 import ./samples { bridge }
 
@@ -58,7 +58,7 @@ test "only the end of a long petal is pointed" {
 
 test "a crease that's counting down isn't hidden by another flower's petal for the same square" {
   // A is at (5, 3) and B at (5, 4). B's second petal to the north would also lie on (5, 2).
-  var attempt = Attempt.new(fifteen.all[3].start())
+  var attempt = Attempt.new(Basin.built_in(3).start())
   for move in moves.parse("EE...WSE") { attempt.play(move) }
   expect attempt.pond.water.flowers[0].turns_needed(2) == 3
   expect draw(attempt).text().lines()[8].char_list()[27..29] == ['↑', '3']

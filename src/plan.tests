@@ -1,6 +1,6 @@
 import random
-import ./fifteen
 import ./design { Flaw }
+import ./fifteen
 import ./samples { one_step, side_step, walled_in }
 
 test "a plan is written just as it was read" {

@@ -1,11 +1,11 @@
 // Says why a move, an edit or a basin is refused. Each reason fits on the line of news.
 import system { FsError }
 import ./app { Alert }
+import ./basin { Trouble }
 import ./bench { EditRefusal }
 import ./design { Flaw }
-import ./pond { MoveRefusal }
-import ./rated { Trouble }
 import ./plan { Misprint }
+import ./pond { MoveRefusal }
 import ./shelf
 import ./workshop { Setback }
 

@@ -5,6 +5,7 @@ import system { FakeDisk }
 import extra/tui { Frame, Style }
 import ./app { App }
 import ./attempt { Attempt }
+import ./basin { Basin }
 import ./fifteen
 import ./moves
 import ./palette { Tint }
@@ -58,7 +59,7 @@ fn Pair.press_and_compare(edit self, key: Str, refusal: Text? = none) {
   frame = @window.frame_after(key)
   expect frame.text()
     .lines()[0]
-    .contains("Turn {@history.size - 1} · Par {@window.app.crossing.basin().par}")
+    .contains("Turn {@history.size - 1} · Par {@window.app.crossing.basin.par}")
   cells = read_cells(frame)
   @expect_picture(cells)
   @expect_cards(cells)
@@ -271,7 +272,7 @@ fn news_that_fits(game: Game, room: Int) -> Text {
 }
 
 fn route_across(basin: Size) -> List<u8> {
-  route = solver.shortest_route(fifteen.all[basin].start()) else panic("it can't be crossed")
+  route = solver.shortest_route(Basin.built_in(basin).start()) else panic("it can't be crossed")
   route.map(move => if move is :walk(side) { side.name.upper_ascii()[0] } else { '.' })
 }
 
@@ -314,9 +315,10 @@ fn expect_countdowns(attempt: Attempt, game: Game) {
 
 test "in every position that a player can reach, the map shows each crease that's counting down" {
   set_time_limit(120s)
-  basin = fifteen.all[each(0..fifteen.all.size)]
-  var seen = Set.of([basin.start()])
-  var pending: List<(Pond, Game)> = [(basin.start(), Game(basin.plan))]
+  index = each(0..fifteen.all.size)
+  start = Basin.built_in(index).start()
+  var seen = Set.of([start])
+  var pending: List<(Pond, Game)> = [(start, Game(fifteen.all[index].plan))]
   while pending.pop() is some((pond, game)) {
     expect_countdowns(Attempt.new(pond), game)
     for letter in "NESW.".bytes {

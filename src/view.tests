@@ -1,6 +1,7 @@
 import system { FakeDisk }
-import ./fifteen
+import ./basin { Basin }
 import ./bests
+import ./fifteen
 import ./grid { Square }
 import ./places { home_env }
 import ./samples { scored }
@@ -150,7 +151,7 @@ test "each basin in the list has its own par and score, and only par earns a sta
 
 test "a later basin is the one that's restarted, and that the list starts at" {
   third = "b\x1b[B\x1b[B\r"
-  expect app_after(third).crossing.current == :built_in(2)
+  expect app_after(third).crossing.basin.id == :built_in(2)
     and screen_after(third).contains("Thick paper opens")
   restart = third + each("ddhr", "ddhb\r")
   expect app_after(restart).crossing.attempt == app_after(third).crossing.attempt
@@ -184,7 +185,7 @@ test "picking the current basin can be undone, but going to another forgets the 
   var window = Window()
   expect window.press("dd b\r").contains("Turn 0 ·") and window.undo_times(1) == [3]
   window.press(each("", "r") + "b\x1b[B\r")
-  expect window.undo_times(1) == [0] and window.app.crossing.current == :built_in(1)
+  expect window.undo_times(1) == [0] and window.app.crossing.basin.id == :built_in(1)
   window.press("b\x1b[A\r")
   expect window.undo_times(1) == [0] and window.app == App.new()
 }
@@ -272,8 +273,8 @@ test "a sitting opens on the first basin that has no best, or on the first if th
   }
 
   var window = Window()
-  expect window.app.crossing.current == :built_in(opened)
-    and window.app.crossing.attempt.pond == fifteen.all[opened].start()
+  expect window.app.crossing.basin.id == :built_in(opened)
+    and window.app.crossing.attempt.pond == Basin.built_in(opened).start()
   expect news_on(window.press("u")) == "" and window.app == App.resume()
 }
 

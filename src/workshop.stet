@@ -1,10 +1,9 @@
 // A visit to the workshop: the design, the edits to take back, and any trial.
+import ./basin { Basin, Trouble }
 import ./bench { Bench, Edit, EditRefusal }
 import ./crossing { Crossing }
 import ./design { Design }
 import ./grid { Side }
-import ./rated { Rated, Trouble }
-import ./plan
 
 // Why the player's last key didn't do what it asked. A basin with no par isn't kept or tried.
 pub type Setback = not_edited(EditRefusal) | not_kept(Trouble) | not_tried(Trouble) | save_failed
@@ -71,18 +70,18 @@ pub fn Workshop.start_trial(edit self) {
 
   // A new trial is of the design as it stands, at its start, with nothing to undo.
   claim if old @trial is none and @trial is some(trial) {
-    trial.basin().plan == plan.write(@bench.made)
-      and trial.attempt.pond == trial.basin().start()
+    trial.basin.design == @bench.made
+      and trial.attempt.pond == @bench.made.lay_out()
       and trial.attempt.turns.is_empty()
       and trial.discarded.is_empty()
   }
 
   // A search can take a second, so a key that's held down mustn't repeat it.
   if @setback is some(:not_tried(_)) { return }
-  rated = Rated.of("Trial", @bench.made) catch trouble {
+  basin = Basin.rate("Trial", @bench.made) catch trouble {
     @setback = :not_tried(trouble)
     return
   }
 
-  @trial = Crossing(:own(rated))
+  @trial = Crossing(Frozen.of(basin))
 }

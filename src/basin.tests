@@ -39,14 +39,15 @@ test "a player's basin has the plain model's par, or no way across, and its hint
   for _ in 0..120 {
     made = random_design(edit rng)
     expected = plain.fewest_turns(Game(plan.write(made)))
-    rated = Rated.of("Mine", made) catch trouble {
+    basin = Basin.rate("Mine", made) catch trouble {
       expect trouble == :no_way_across and expected is none
       hopeless += 1
       continue
     }
 
-    expect expected == rated.basin.par and plan.read(rated.basin.plan) == made
-    var attempt = Attempt.new(rated.basin.start())
+    expect expected == basin.par and basin.design == made
+    expect basin.id is :own(text) and plan.read(text) == made
+    var attempt = Attempt.new(basin.start())
     while hint.for_attempt(attempt) is some(:play(move, _)) {
       attempt.play(move)
       _ = picture.draw(attempt)
