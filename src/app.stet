@@ -1,6 +1,6 @@
 // The state of the whole game, and what the player can do to it. It knows nothing of the screen.
 import ./basin { Basin, BasinId, Trouble }
-import ./bests { Bests }
+import ./bests { Scores }
 import ./crossing { Crossing }
 import ./fifteen
 import ./pond { Move }
@@ -25,9 +25,7 @@ pub type Alert = unreadable_bests | not_picked(title: Text, Trouble)
 
 pub type App {
   pub readonly crossing: Crossing,
-  pub readonly best: Bests = Bests.new(),
-  // What the file held when it was last read or written. It's behind `best` if a save has failed.
-  saved: Bests = Bests.new(),
+  pub readonly scores: Scores = Scores(),
   // The pars of the players' basins that have been started in this sitting, by their plans.
   pub readonly pars: Map<Text, Int> = Map(),
   pub readonly alert: Alert? = none,
@@ -41,15 +39,14 @@ pub fn App.new() -> App { App { crossing: Crossing(Frozen.of(Basin.built_in(0)))
 // Begins a sitting with the saved bests, on the first basin that has none.
 pub fn App.resume() -> App {
   var app = App.new()
-  best = bests.load() catch _ {
+  saved = bests.load() catch _ {
     app.alert = :unreadable_bests
     return app
   }
 
-  app.best = best
-  app.saved = best
+  app.scores = Scores(saved)
   for index in 0..fifteen.all.size {
-    if best.get(:built_in(index)) is none {
+    if saved.get(:built_in(index)) is none {
       app.start_basin(index)
       break
     }
@@ -66,7 +63,7 @@ pub spec fn App.is_same_behind_trial(self, other: App) -> Bool {
   ours.bench == theirs.bench
     and ours.past == theirs.past
     and @crossing == other.crossing
-    and @best == other.best
+    and @scores == other.scores
     and @alert == other.alert
 }
 
@@ -90,17 +87,17 @@ pub fn App.play(edit self, move: Move) -> ignorable Bool {
       and (old @crossing.attempt.pond).allows(move)
       and @crossing.attempt.pond.outcome() is :crossed)
   claim every id: BasinId {
-    was = (old @best).get(id)
+    was = (old @scores.bests).get(id)
     is_new_best = result
       and id == @crossing.basin.id
       and not (was is some(turns) and turns <= @crossing.attempt.turns.size)
-    @best.get(id) == if is_new_best { some(@crossing.attempt.turns.size) } else { was }
+    @scores.bests.get(id) == if is_new_best { some(@crossing.attempt.turns.size) } else { was }
   }
 
   is_across = @in_play().play(move)
   @clear_alert()
   if not is_across or @is_in_trial() { return false }
-  @best.record(@crossing.basin.id, @crossing.attempt.turns.size)
+  @scores.add_crossing(@crossing.basin.id, @crossing.attempt.turns.size)
   true
 }
 
@@ -125,19 +122,10 @@ fn App.clear_alert(edit self) {
   if not @is_in_trial() { @alert = none }
 }
 
-pub fn App.has_unsaved_best(self) -> Bool { @best != @saved }
-
-// If this fails, `has_unsaved_best` says so, and the next save tries those bests again.
 pub fn App.save_bests(edit self) {
   claim @crossing == old @crossing
 
-  if not @has_unsaved_best() { return }
-  @saved = bests.save(@best) catch _ { return }
-  @best = @saved
-}
-
-pub fn App.is_best_saved(self) -> Bool {
-  @saved.get(@crossing.basin.id) == @best.get(@crossing.basin.id)
+  @scores.try_to_save()
 }
 
 fn App.start(edit self, take basin: Basin) {
@@ -157,7 +145,7 @@ pub fn App.start_basin(edit self, index: Size) {
 // Starts the player's basin that's listed under this title, or else says why it can't.
 pub fn App.pick_own(edit self, title: Str) {
   // Whatever the file holds, it costs no best, and a refusal leaves the crossing alone.
-  claim @best == old @best
+  claim @scores == old @scores
   claim @alert is none or @crossing == old @crossing
 
   basin = Basin.load(title) catch trouble {
@@ -216,7 +204,7 @@ pub fn App.ask_for_title(edit self) { @dialog = :title(draft: "", was_refused: f
 // the player has agreed to replace.
 pub fn App.keep(edit self, title: Title, agreed: Version?) {
   // Unless the basin is kept, the workshop and the crossing behind it stay as they were.
-  claim @best == old @best
+  claim @scores == old @scores
   claim if @workshop is some(now) {
     @crossing == old @crossing
       and old @workshop is some(was)

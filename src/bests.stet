@@ -26,6 +26,25 @@ pub fn Bests.record(edit self, id: BasinId, turns: Size) {
   }
 }
 
+// The bests as this sitting knows them. `unsaved` has the basins whose bests aren't in the file
+// yet.
+pub type Scores { pub readonly bests: Bests, pub readonly unsaved: Set<BasinId> = Set() }
+
+pub fn Scores.new(take bests: Bests = Bests.new()) -> Scores { Scores { bests } }
+
+pub fn Scores.add_crossing(edit self, id: BasinId, turns: Size) {
+  if @bests.get(id) is some(best) and best <= turns { return }
+  @bests.record(id, turns)
+  @unsaved.add(id)
+}
+
+// If this fails, the bests stay unsaved, and the next save tries them again.
+pub fn Scores.try_to_save(edit self) {
+  if @unsaved.is_empty() { return }
+  @bests = save(@bests) catch _ { return }
+  @unsaved.clear()
+}
+
 pub data Unreadable {}
 
 const file_name = "bests.json"

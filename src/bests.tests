@@ -70,6 +70,20 @@ test "each plan keeps its own fewest turns, beside the bests that an earlier gam
   expect kept.get(:own(one_step)) is none and kept.turns_by_basin == Map.of_pairs([(0, 13)])
 }
 
+test "only a better crossing is unsaved, and only until a save works" {
+  _ = save(scored([(0, 13), (1, 19)]))
+  var scores = Scores(load())
+  scores.add_crossing(:built_in(1), each(19, 20))
+  expect scores == Scores(load())
+  scores.add_crossing(:built_in(0), 12)
+  Fs.free_bytes = 0
+  scores.try_to_save()
+  expect scores.unsaved.keys() == [:built_in(0)] and scores.bests == scored([(0, 12), (1, 19)])
+  Fs.free_bytes = 1_000_000
+  scores.try_to_save()
+  expect scores == Scores(load()) and load() == scored([(0, 12), (1, 19)])
+}
+
 test "what can't be read is never written over" {
   contents = each(
     "rubbish",

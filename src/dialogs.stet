@@ -31,7 +31,7 @@ pub fn choose_basin(edit app: App, own: Frozen<List<Listed>>?, selected: Size) {
   listed = own else Frozen.of(List<Listed>())
   built_in = fifteen.all.size
   count = built_in + listed.value.size
-  title = "Basins · {app.best.turns_by_basin.size} of {built_in} crossed"
+  title = "Basins · {app.scores.bests.turns_by_basin.size} of {built_in} crossed"
   ui.dialog("basins", title, width: :fixed(48), gap: 1, () => {
     chosen = ui.list("list", count, selected, height: :fixed(min(count, max_list_rows)), index => {
       ui.label(
@@ -59,12 +59,12 @@ pub fn choose_basin(edit app: App, own: Frozen<List<Listed>>?, selected: Size) {
 
 fn built_in_row(app: App, index: Size) -> Text {
   basin = fifteen.all[index]
-  basin_row("{index + 1}.", basin.title, basin.par, app.best.get(:built_in(index)))
+  basin_row("{index + 1}.", basin.title, basin.par, app.scores.bests.get(:built_in(index)))
 }
 
 fn own_row(app: App, listed: Listed) -> Text {
   plan = listed.plan else return basin_row("", listed.title, none, none)
-  basin_row("", listed.title, app.pars.get(plan), app.best.get(:own(plan)))
+  basin_row("", listed.title, app.pars.get(plan), app.scores.bests.get(:own(plan)))
 }
 
 fn basin_row(number: Str, title: Str, par: Int?, best: Size?) -> Text {

@@ -49,7 +49,7 @@ pub fn main() -> u8 {
   }
 
   // The terminal may have gone, and that mustn't change the exit status.
-  if app.has_unsaved_best() {
+  if not app.scores.unsaved.is_empty() {
     io.write_stdout("{news.best_not_saved}\n") catch _ {}
   }
 

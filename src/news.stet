@@ -65,7 +65,7 @@ fn advise(given: Hint) -> Text {
 fn praise(app: App) -> News {
   turns = app.in_play().attempt.turns.size
   par = app.in_play().basin.par
-  (remark, mood) = if not app.is_in_trial() and not app.is_best_saved() {
+  (remark, mood) = if not app.is_in_trial() and app.scores.unsaved.has(app.crossing.basin.id) {
     (best_not_saved, Mood.warning)
   } else if turns == par {
     ("That can't be beaten.", Mood.success)

@@ -126,7 +126,7 @@ test "the list keeps the best crossing" {
 
 test "a dunking is no score" {
   expect screen_after("dd  ddd   ").contains("Splash!")
-    and app_after("dd  ddd   ").best == scored([])
+    and app_after("dd  ddd   ").scores.bests == scored([])
 }
 
 test "each basin in the list has its own par and score, and only par earns a star" {
@@ -286,7 +286,7 @@ test "only a new best touches the disk" {
   expect bests.load() == scored([(0, 11)])
   changes = Fs.changes_tried
   window.press("dudr  dd  dddddddru")
-  expect Fs.changes_tried == changes and window.app.best == bests.load()
+  expect Fs.changes_tried == changes and window.app.scores.bests == bests.load()
 }
 
 test "a best that can't be saved is kept for the sitting, and saved with the next crossing" {
