@@ -1,16 +1,15 @@
 // The state of the whole game, and what the player can do to it. It knows nothing of the screen.
 import ./basin { Basin, BasinId, Trouble }
+import ./basin_list { BasinList, Row }
 import ./bests { Scores }
 import ./crossing { Crossing }
 import ./fifteen
 import ./pond { Move }
-import ./shelf { Listed, Taken, Title, Version }
+import ./shelf { Taken, Title, Version }
 import ./workshop { Workshop }
 
 pub type Dialog =
-  // `own` has the players' basins as they were when the list opened, or is none if their folder
-  // couldn't be read. `selected` counts the fifteen first.
-  | basins(own: Frozen<List<Listed>>?, selected: Size)
+  | basins(BasinList)
   | rules
   | quit
   | leave_workshop
@@ -27,7 +26,7 @@ pub type App {
   pub readonly crossing: Crossing,
   pub readonly scores: Scores = Scores(),
   // The pars of the players' basins that have been started in this sitting, by their plans.
-  pub readonly pars: Map<Text, Int> = Map(),
+  pars: Map<Text, Int> = Map(),
   pub readonly alert: Alert? = none,
   pub dialog: Dialog? = none,
   // While this is open, the crossing waits behind it.
@@ -157,17 +156,18 @@ pub fn App.pick_own(edit self, title: Str) {
   @start(basin)
 }
 
-pub fn App.list_basins(edit self) {
-  own = some(Frozen.of(shelf.list())) catch _ { none }
-  selected = match @crossing.basin.id {
-    :built_in(index) => index
-    :own(_) => {
-      found = own?.value.find_where(listed => listed.title == @crossing.basin.title)
-      if found is some(index) { fifteen.all.size + index } else { 0 }
-    }
-  }
+pub fn App.list_basins(edit self) { @dialog = :basins(BasinList.open(@crossing.basin.value)) }
 
-  @dialog = :basins(own, selected)
+pub fn App.pick(edit self, row: Row) {
+  if row.built_in_index() is some(index) { @start_basin(index) } else { @pick_own(row.title) }
+}
+
+// Returns none for a player's basin that hasn't been started in this sitting.
+pub fn App.known_par(self, id: BasinId) -> Int? {
+  match id {
+    :built_in(index) => fifteen.all[index].par
+    :own(plan) => @pars.get(plan)
+  }
 }
 
 // Returns none in the last of the fifteen, and in a player's basin.

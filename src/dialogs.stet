@@ -1,11 +1,12 @@
 // The dialogs that open over a crossing: the rules, and the list of basins.
 import extra/term_ui as ui
 import ./app { App }
+import ./basin_list { BasinList, Row }
 import ./fifteen
 import ./flower { Paper }
 import ./keyboard
 import ./quitting
-import ./shelf { Listed }
+import ./shelf
 
 const rules: List<Text> = [
   "Walk the beetle over stones and paper to the leaf ★. Each step or wait is one turn.",
@@ -27,54 +28,37 @@ pub fn read_rules(edit app: App) {
 // A longer list scrolls.
 const max_list_rows = 19
 
-pub fn choose_basin(edit app: App, own: Frozen<List<Listed>>?, selected: Size) {
-  listed = own else Frozen.of(List<Listed>())
-  built_in = fifteen.all.size
-  count = built_in + listed.value.size
-  title = "Basins · {app.scores.bests.turns_by_basin.size} of {built_in} crossed"
+pub fn choose_basin(edit app: App, list: BasinList) {
+  rows = list.rows.value
+  title = "Basins · {app.scores.bests.turns_by_basin.size} of {fifteen.all.size} crossed"
   ui.dialog("basins", title, width: :fixed(48), gap: 1, () => {
-    chosen = ui.list("list", count, selected, height: :fixed(min(count, max_list_rows)), index => {
-      ui.label(
-        if index < built_in {
-          built_in_row(app, index)
-        } else {
-          own_row(app, listed.value[index - built_in])
-        }
-      )
+    shown = min(rows.size, max_list_rows)
+    selected = ui.list("list", rows.size, list.selected, height: :fixed(shown), index => {
+      ui.label(describe(app, rows[index]))
     })
 
-    app.dialog = :basins(own, chosen)
-    if own is none { ui.label("Couldn't read the folder of your basins.") }
-    if ui.is_pressed(:enter, help: "start") {
-      if chosen < built_in {
-        app.start_basin(chosen)
-      } else {
-        app.pick_own(listed.value[chosen - built_in].title)
-      }
-    }
-
+    app.dialog = :basins(BasinList { ..list, selected })
+    if list.is_folder_unreadable { ui.label("Couldn't read the folder of your basins.") }
+    if ui.is_pressed(:enter, help: "start") { app.pick(rows[selected]) }
     close_keys(edit app)
   })
 }
 
-fn built_in_row(app: App, index: Size) -> Text {
-  basin = fifteen.all[index]
-  basin_row("{index + 1}.", basin.title, basin.par, app.scores.bests.get(:built_in(index)))
-}
+fn describe(app: App, row: Row) -> Text {
+  number = if row.built_in_index() is some(index) { "{index + 1}." } else { "" }
+  (par, best) = if row.id is some(id) {
+    (app.known_par(id), app.scores.bests.get(id))
+  } else {
+    (none, none)
+  }
 
-fn own_row(app: App, listed: Listed) -> Text {
-  plan = listed.plan else return basin_row("", listed.title, none, none)
-  basin_row("", listed.title, app.pars.get(plan), app.scores.bests.get(:own(plan)))
-}
-
-fn basin_row(number: Str, title: Str, par: Int?, best: Size?) -> Text {
   target = if par is some(turns) { "par {turns}" } else { "" }
   score = match best {
     none => ""
     some(turns) => "best {turns}{if par == turns { " ★" } else { "" }}"
   }
 
-  "{number.pad_start(4)} {title.pad_end(17)} {target.pad_end(6)}  {score}"
+  "{number.pad_start(4)} {row.title.pad_end(shelf.max_title_size)} {target.pad_end(6)}  {score}"
 }
 
 fn close_keys(edit app: App) {

@@ -146,6 +146,14 @@ test "a list of 200 basins scrolls, and opens at the current one" {
   expect window.heading().contains("Basin 197")
 }
 
+test "the list opens at a player's basin even if it has the title of one of the fifteen" {
+  copy_in("First Fold", side_step)
+  var window = Window()
+  window.pick(16)
+  window.press("b\r")
+  expect window.heading() == "Paper Lily Crossing · First Fold Turn 0 · Par 12"
+}
+
 test "undo, restarts and hints work in a player's basin, whatever happens to its file" {
   copy_in("Mine", side_step)
   var window = Window()

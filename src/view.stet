@@ -48,7 +48,7 @@ pub fn show(edit app: App) {
 // Each of these draws its dialog, and does what the keys there ask.
 fn run_dialog(edit app: App, dialog: Dialog) {
   match dialog {
-    :basins(own, selected) => dialogs.choose_basin(edit app, own, selected)
+    :basins(list) => dialogs.choose_basin(edit app, list)
     :rules => dialogs.read_rules(edit app)
     :quit => questions.confirm_quitting(edit app)
     :leave_workshop => questions.confirm_leaving(edit app)
