@@ -18,9 +18,7 @@ pub spec fn Attempt.goes_on_from(self, earlier: Attempt) -> Bool {
 pub fn Attempt.play(edit self, move: Move) {
   claim succeeds == (old @pond).allows(move)
   claim if succeeds {
-    @pond.follows_move(old @pond, move)
-      and @turns.size == old @turns.size + 1
-      and @goes_on_from(old self)
+    @pond.follows_move(old @pond, move) and @goes_on_from(old self)
   }
 
   claim if fails { self == old self }

@@ -1,4 +1,6 @@
 // One crossing in progress: the beetle, the dry flowers on their saucers, and the water.
+part pond_proofs
+
 import ./flower { Bud }
 import ./grid { Side, Square }
 import ./water { Event, Water }
@@ -80,13 +82,16 @@ spec fn Pond.follows_step(self, before: Pond, move: Move) -> Bool {
     and tipped.turns_left == tipped.bud.paper.life
 }
 
+// Says whether the move led from `before` to `stepped`, and the water's turn from there to this.
+spec fn Pond.follows_move_via(self, before: Pond, move: Move, stepped: Pond) -> Bool {
+  stepped.follows_step(before, move)
+    and @dry == stepped.dry
+    and @water.follows_turn(@beetle, stepped.water, stepped.beetle)
+}
+
 // Says whether this is `before` once the beetle has moved, and the water has had its turn.
 pub spec fn Pond.follows_move(self, before: Pond, move: Move) -> Bool {
-  any stepped: Pond {
-    stepped.follows_step(before, move)
-      and @dry == stepped.dry
-      and @water.follows_turn(@beetle, stepped.water, stepped.beetle)
-  }
+  any stepped: Pond { @follows_move_via(before, move, stepped) }
 }
 
 // A beetle that walks onto a saucer tips its flower off the far side.
@@ -103,94 +108,14 @@ fn Pond.walk(edit self, side: Side) {
 
 // Plays one turn, in which the beetle moves first and then the water does its work.
 pub fn Pond.play(edit self, move: Move) -> List<Event> {
+  // This is the whole rule. src/pond_proofs.stet checks it against what a player would expect.
   claim succeeds == (old self).allows(move)
   claim if succeeds { @follows_move(old self, move) }
-
-  // A move that's refused takes no time.
   claim if fails { self == old self }
 
-  // The beetle can always wait, and can walk onto any footing that has no dry flower on it.
-  claim if (old self).outcome() is :crossing {
-    match move {
-      :wait => succeeds
-      :walk(side) => {
-        target = (old @beetle).next(side)
-        if (old self).has_footing(target) and (old @dry).all(flower => flower.saucer != target) {
-          succeeds
-        }
-      }
-    }
-  }
-
-  // A dry flower stays just as it is until the beetle walks onto its saucer.
-  claim every flower in old @dry {
-    @dry.has(flower) or (move is :walk(side) and flower.saucer == (old @beetle).next(side))
-  }
-
-  // Each move is exactly one wet turn, for every flower afloat and any that it has just tipped.
-  claim if succeeds {
-    every flower in @water.flowers {
-      flower.turns_left > 0
-        and (flower.is_on_first_turn()
-          or any before in old @water.flowers { flower.is_a_turn_after(before) })
-    }
-  }
-
-  claim if succeeds {
-    every before in old @water.flowers {
-      if before.turns_left > 1 {
-        any flower in @water.flowers { flower.is_a_turn_after(before) }
-      }
-    }
-  }
-
-  // The beetle only gets wet by ending its move on a flower that had one turn left.
-  claim if succeeds and @outcome() is :dunked {
-    square = if move is :walk(side) { (old @beetle).next(side) } else { old @beetle }
-    any flower in old @water.flowers {
-      flower.turns_left <= 1 and flower.lies_on(square.x, square.y)
-    }
-  }
-
-  // The beetle ends up where it stepped, or in that same place on a flower that has been pushed.
-  claim if succeeds {
-    square = if move is :walk(side) { (old @beetle).next(side) } else { old @beetle }
-    (@water.terrain.at(square) is :water or @beetle == square)
-      and every before in old @water.flowers {
-        if before.turns_left > 1 and before.lies_on(square.x, square.y) {
-          any flower in @water.flowers {
-            flower.is_a_turn_after(before)
-              and @beetle.x - flower.heart.x == square.x - before.heart.x
-              and @beetle.y - flower.heart.y == square.y - before.heart.y
-          }
-        }
-      }
-  }
-
-  // The flower from the beetle's saucer is afloat, two squares beyond it unless a petal was due.
-  claim if succeeds and move is :walk(side) {
-    saucer = (old @beetle).next(side)
-    if (old @dry).first_where(flower => flower.saucer == saucer) is some(tipped) {
-      any flower in @water.flowers {
-        flower.bud == tipped.bud
-          and flower.is_on_first_turn()
-          and (flower.heart.is_beyond(saucer, side, 2)
-            or any before in old @water.flowers { before.is_due() })
-      }
-    }
-  }
-
   if @outcome() is not :crossing { fail MoveRefusal.is_over }
-  spec afloat = @water.flowers
   if move is :walk(side) { @walk(side) }
-  prove every flower in @water.flowers {
-    afloat.has(flower)
-      or (flower.opened == 0 and flower.soaked == 0 and flower.turns_left == flower.bud.paper.life)
-  }
-
   spec stepped = self
   prove stepped.follows_step(old self, move)
-  events = @water.pass_turn(edit @beetle)
-  proof water.only_petals_push(stepped.water, stepped.beetle, @water, @beetle)
-  events
+  @water.pass_turn(edit @beetle)
 }

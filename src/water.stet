@@ -162,35 +162,10 @@ pub spec fn Water.follows_turn(self, rider: Square, before: Water, start: Square
 // Opens a flower's top crease if it's ready and has room. `rider` moves with any flower under it.
 fn Water.unfold(edit self, index: Int, edit rider: Square) -> Event? {
   require 0 <= index < @flowers.size
-  claim @flowers.size == old @flowers.size and @terrain == old @terrain
+  claim @follows_chance(old self, index) and @carries(rider, old self, old rider)
 
-  // The crease opens exactly when it can, and otherwise nothing changes.
-  claim if (old self).can_open(index) {
-    @flowers[index].opened == (old @flowers)[index].opened + 1 and @flowers[index].soaked == 0
-  } else {
-    self == old self and rider == old rider
-  }
-
-  // Only a flower that's in the way is pushed, and it goes one square the way that the petal opens.
-  claim every i, before in old @flowers {
-    if (old self).can_open(index) and (old self).is_in_the_way(index, i) {
-      pusher = (old @flowers)[index]
-      side = pusher.bud.creases[pusher.opened].side
-      @flowers[i].heart.x == before.heart.x + side.dx
-        and @flowers[i].heart.y == before.heart.y + side.dy
-    } else {
-      @flowers[i].heart == before.heart
-    }
-  }
-
-  claim every i, before in old @flowers {
-    @flowers[i].bud == before.bud
-      and @flowers[i].turns_left == before.turns_left
-      and (i == index
-        or (@flowers[i].opened == before.opened and @flowers[i].soaked == before.soaked))
-  }
-
-  claim @carries(rider, old self, old rider) and @follows_chance(old self, index)
+  // `carries` says nothing of a rider who's on open water.
+  claim (old self).can_open(index) or rider == old rider
 
   if not @flowers[index].is_ready() { return none }
   name = @flowers[index].name()
@@ -240,32 +215,8 @@ fn Water.soak_and_unfold(edit self, edit rider: Square) -> List<Event> {
 
 // Every flower soaks, then each opens a crease if it can, and last the waterlogged ones sink.
 pub fn Water.pass_turn(edit self, edit rider: Square) -> List<Event> {
-  claim @terrain == old @terrain and @follows_turn(rider, old self, old rider)
-
-  // The flowers that are left are just those with more than a turn to go, each one turn further on.
-  claim every flower in @flowers {
-    flower.turns_left > 0 and any before in old @flowers { flower.is_a_turn_after(before) }
-  }
-
-  claim every before in old @flowers {
-    if before.turns_left > 1 {
-      any flower in @flowers { flower.is_a_turn_after(before) }
-    }
-  }
-
-  // The rider is never shoved from its place on a flower, or off the shore.
-  claim every before in old @flowers {
-    if before.turns_left > 1 and before.lies_on((old rider).x, (old rider).y) {
-      any flower in @flowers {
-        flower.is_a_turn_after(before)
-          and flower.lies_on(rider.x, rider.y)
-          and rider.x - flower.heart.x == (old rider).x - before.heart.x
-          and rider.y - flower.heart.y == (old rider).y - before.heart.y
-      }
-    }
-  }
-
-  claim @terrain.has_water((old rider).x, (old rider).y) or rider == old rider
+  // This is the whole rule. src/water_proofs.stet checks it against what a player would expect.
+  claim @follows_turn(rider, old self, old rider)
 
   var events = @soak_and_unfold(edit rider)
   for flower in @flowers {

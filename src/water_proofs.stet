@@ -1,6 +1,43 @@
 // What follows from `Water.follows_turn`. These would catch a mistake in that rule itself.
 part of water
 
+// The flowers that are left are just those with more than a turn to go, each one turn further on.
+pub proof fn only_the_waterlogged_sink(before: Water, start: Square, after: Water, rider: Square) {
+  require after.follows_turn(rider, before, start)
+
+  claim every flower in after.flowers {
+    flower.turns_left > 0 and any was in before.flowers { flower.is_a_turn_after(was) }
+  }
+
+  claim every was in before.flowers {
+    if was.turns_left > 1 {
+      any flower in after.flowers { flower.is_a_turn_after(was) }
+    }
+  }
+
+  pushes_so_far(before, before.flowers.size)
+}
+
+// The rider is never shoved from its place on a flower, or off the shore.
+pub proof fn the_rider_keeps_its_place(before: Water, start: Square, after: Water, rider: Square) {
+  require after.follows_turn(rider, before, start)
+
+  claim every was in before.flowers {
+    if was.turns_left > 1 and was.lies_on(start.x, start.y) {
+      any flower in after.flowers {
+        flower.is_a_turn_after(was)
+          and flower.lies_on(rider.x, rider.y)
+          and rider.x - flower.heart.x == start.x - was.heart.x
+          and rider.y - flower.heart.y == start.y - was.heart.y
+      }
+    }
+  }
+
+  claim after.terrain.has_water(start.x, start.y) or rider == start
+
+  pushes_so_far(before, before.flowers.size)
+}
+
 // Says whether a flower other than the one at `index` is due to open toward this side.
 pub spec fn Water.has_pusher(self, index: Int, side: Side) -> Bool {
   any i, flower in @flowers {
