@@ -138,6 +138,7 @@ fn try_moves(reached: Reached, edit seen: Set<Pond>, edit further: List<Reached>
   claim every pond in seen { (old seen).has(pond) or holds(further, pond) }
 
   for index, move in every_move {
+    // Each position that has been added is one move on from `reached`.
     invariant grows_from(further, old further, reached)
     invariant every tried in every_move[..index], next: Pond {
       if leads_to(reached.pond, tried, next) {
@@ -146,7 +147,6 @@ fn try_moves(reached: Reached, edit seen: Set<Pond>, edit further: List<Reached>
     }
 
     next = moved(reached.pond, move) else continue
-    prove leads_to(reached.pond, move, next)
     match next.outcome() {
       :crossed => return move
       :crossing => if seen.add(next) {
