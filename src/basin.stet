@@ -72,7 +72,7 @@ pub fn Basin.keep(title: Title, made: Design, agreed: Version?) -> Basin {
   // The save checks this too, but the player shouldn't wait for a search before being asked.
   if shelf.namesake(title) is some(existing) and agreed != existing { fail Taken { by: existing } }
 
-  rated = Basin.rate(title, made)
+  basin = Basin.rate(title, made)
   shelf.keep(title, made, agreed)
-  rated
+  basin
 }

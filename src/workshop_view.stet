@@ -8,7 +8,6 @@ import ./keyboard
 import ./layout
 import ./news
 import ./picture
-import ./plan
 
 pub fn show(app: App) {
   workshop = app.workshop else return

@@ -3,6 +3,7 @@ import system { FakeDisk }
 import ./fifteen
 import ./places { home_env }
 import ./window { Window, beside_picture, escape }
+import ./plan
 
 with Env = home_env(), Fs, Disk, FileInfo, FileControl = FakeDisk.new()
 
