@@ -13,7 +13,8 @@ None.
 5. The beetle only gets wet when the flower under it sinks.
 6. Every basin that the game lets the player play can be crossed in its par, and no faster. The search
    for a par or a hint never guesses.
-7. Any move or restart can be taken back, which puts the crossing back exactly as it was.
+7. Any move or restart in the current basin can be undone, which puts the crossing back exactly as it
+   was.
 8. A best is the length of a crossing that was really made in that basin, outside a trial. It's saved
    by the time that the player quits, if it can be. Once saved, it's never lost and never gets worse,
    whatever another window or a basin's file does. Bests that can't be read are never written over.
@@ -81,6 +82,7 @@ None.
   other flowers keep their letters. A basin may have no flowers.
 - A new flower is thin, with the one crease →1. A new crease takes the fewest turns that its paper
   allows.
+- If a basin can't be tried or kept, the workshop stays as it was, and says why.
 - Each trial begins at turn 0 with nothing to undo, and `b` does nothing in it. When it ends, its turns
   are forgotten, and the workshop comes back just as it stood, with the line of news that it had.
 - A title has 1 to 17 English letters, digits, hyphens and inner spaces. One that breaks the rule is

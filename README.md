@@ -129,12 +129,12 @@ number. They're about what the game works out once it's given a move or an edit.
 - The beetle stays where it stepped, or rides with its flower. It only gets wet by ending its move on
   a flower that had one turn left.
 
-**Undo loses nothing.** It takes back each move, restart or edit exactly, the latest first. Asking
-for a hint leaves the crossing's turns alone.
+**Undo loses nothing.** It takes back each move or restart in the current basin exactly, the latest
+first, and each edit in the workshop. Asking for a hint leaves the crossing's turns alone.
 
 **Pars and hints are true.** A player's basin that's started can be crossed in its par, and no faster,
-and one that's refused for having no way across has none. A hint gives the real distance to the leaf,
-or the fewest turns to undo when there's no way across.
+and one that's refused for having no way across has none. Unless it's too hard to tell, a hint gives
+the real distance to the leaf, or the fewest turns to undo when there's no way across.
 
 **Bests only get better.** A move changes a best only by reaching the leaf in fewer turns, or for the
 first time, outside a trial. A save picks the better of the saved best and this sitting's, and fails
